@@ -1,0 +1,71 @@
+// What a row can hold in one column, and how two such cells compare.
+
+// The unknown letters are kept apart so that a redrawn file has the ones that were read.
+pub table Cell | symbol: Char | is_unknown: Bool {
+  a            | 'A'          | false
+  c            | 'C'          | false
+  g            | 'G'          | false
+  t            | 'T'          | false
+  gap          | '-'          | false
+  n            | 'N'          | true
+  x            | 'X'          | true
+  query        | '?'          | true
+  star         | '*'          | true
+  r            | 'R'          | true
+  y            | 'Y'          | true
+  s            | 'S'          | true
+  w            | 'W'          | true
+  k            | 'K'          | true
+  m            | 'M'          | true
+  b            | 'B'          | true
+  d            | 'D'          | true
+  h            | 'H'          | true
+  v            | 'V'          | true
+}
+
+// Accepts a letter in either case.
+pub fn Cell.from_symbol(symbol: Char) -> Cell? {
+  for cell in Cell.all {
+    if cell.symbol.lower_ascii() == symbol.lower_ascii() { return cell }
+  }
+
+  none
+}
+
+pub fn Cell.is_letter(self) -> Bool {
+  claim result == (self != :gap)
+
+  self is not :gap
+}
+
+pub fn Cell.is_known_letter(self) -> Bool {
+  claim result == (self is :a | :c | :g | :t)
+
+  @is_letter() and not @is_unknown
+}
+
+pub fn is_match(one: Cell, other: Cell) -> Bool {
+  // An unknown letter matches nothing, not even itself.
+  claim result == (one == other and one is :a | :c | :g | :t)
+
+  one == other and one.is_known_letter()
+}
+
+pub fn tells_apart(one: Cell, other: Cell) -> Bool {
+  // An unknown letter differs from nothing, not even a gap.
+  claim result
+    == (one != other and one is :a | :c | :g | :t | :gap and other is :a | :c | :g | :t | :gap)
+
+  one != other and not one.is_unknown and not other.is_unknown
+}
+
+// The sequence that these cells hold, without its gaps.
+pub fn letters(cells: [Cell]) -> List<Cell> { cells.filter(cell => cell.is_letter()) }
+
+pub fn letter_count(cells: [Cell]) -> Size { cells.count(cell => cell.is_letter()) }
+
+pub fn spell(cells: [Cell]) -> Text {
+  var text = ""
+  for cell in cells { text.push_char(cell.symbol) }
+  text
+}
