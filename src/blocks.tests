@@ -1,0 +1,47 @@
+fn refusal(file: [u8]) -> Text {
+  _ = read_page(file) catch e { return "{e.line_number}: {e.reason}" }
+  "accepted"
+}
+
+test "a row has a name, optional counts, and marks in any grouping" {
+  block = read_page("A1 -3 Ac .- 12\n").blocks[0]
+  expect block.offsets == [6, 7, 9, 10]
+  expect block.rows == [
+    RowLine {
+      line_number: 1,
+      name: "A1",
+      left_count: -3,
+      marks: [:cell(:a), :cell(:c), :dot, :cell(:gap)],
+      right_count: 12,
+    },
+  ]
+}
+
+test "a name may be a number, and a lone dash is a gap" {
+  row = read_page("01 - A -").blocks[0].rows[0]
+  expect (row.name, row.left_count, row.marks.size, row.right_count) == ("01", none, 3, none)
+}
+
+test "blank lines end a block, and comments don't" {
+  page = read_page("\u{feff}# one\r\n  |\r\nA AC\r\n  # two\r\nB ..\r\n \r\n\r\nA G\r\nB .")
+  expect page.comments == ["# one", "# two"]
+  expect page.blocks.map(block => (block.rows.size, block.width())) == [(2, 2), (2, 1)]
+  expect page.blocks[0].guides == [GuideLine { line_number: 2, text: "  |" }]
+}
+
+test "offsets are where a terminal shows the marks" {
+  expect read_page("A\tC\tG").blocks[0].offsets == [8, 16]
+  expect read_page("é型 CG").blocks[0].offsets == [4, 5]
+}
+
+test "a line that can't be read is refused" {
+  expect refusal("") == "1: the file has no rows"
+  expect refusal("A AC\nB AE") == "2: 'E' isn't a DNA letter, a dot or a dash"
+  expect refusal("A 1 AC 2 GT 4") == "1: '2' isn't a DNA letter, a dot or a dash"
+  expect refusal(each("A", "A 1", "A 1 2")) == "1: A has no letters, dots or dashes after it"
+  expect refusal("A C 9223372036854775808") == "1: the number 9223372036854775808 is too large"
+  expect refusal("A\u{1b}[2J C") == "1: the line has a control character"
+  expect refusal(['A', 255, ' ', 'C']) == "1: the line isn't UTF-8"
+  expect refusal("A C\n\n A C")
+    == "3: this block has only indented lines, and a row's name has to start its line"
+}
