@@ -1,0 +1,7 @@
+import ./join
+
+// Why a file is refused, as "LINE: REASON".
+pub fn refusal_of(file: [u8]) -> Text {
+  _ = join.read_alignment(file) catch e { return "{e.line_number}: {e.reason}" }
+  "accepted"
+}

@@ -1,0 +1,119 @@
+// Joins a file's blocks into whole rows, and checks the counts that are printed beside them.
+import ./alignment { Alignment, Row }
+import ./blocks { Block, InvalidFile, Mark, RowLine }
+import ./cells { Cell }
+import ./numbering { Start, position }
+
+// Puts a block's lines in the order of `names`, which are the first block's.
+fn lines_in_order(block: Block, names: Set<Text>) -> List<read RowLine> {
+  var by_name = Map<Text, read RowLine>()
+  for line in block.rows {
+    if not names.has(line.name) { fail refusal(line, "{line.name} isn't in the first block") }
+    if by_name.has(line.name) {
+      fail refusal(line, "{line.name} is in this block twice, and blocks need a blank line between")
+    }
+
+    if line.marks.size != block.width() {
+      columns = line.marks.size.with_noun("column")
+      fail refusal(line, "{line.name} has {columns}, but the top row has {block.width()}")
+    }
+
+    by_name[line.name] = line
+  }
+
+  top = block.rows[0]
+  var lines = List<read RowLine>()
+  for name in names {
+    lines.push(by_name.get(name) else fail refusal(top, "this block has no line for {name}"))
+  }
+
+  if top.name != lines[0].name { fail refusal(top, "the top row has to be {lines[0].name}") }
+  lines
+}
+
+fn refusal(line: RowLine, reason: Str) -> InvalidFile {
+  InvalidFile { line_number: line.line_number, reason }
+}
+
+fn top_cells(top: RowLine) -> List<Cell> {
+  top.marks.map(mark => match mark {
+    :cell(cell) => cell
+    :dot => fail refusal(top, "the top row can't have a dot, since nothing is above it")
+  })
+}
+
+pub fn fill_dots(marks: [Mark], top: [Cell]) -> List<Cell> {
+  require marks.size == top.size
+  claim result.size == marks.size
+  claim every column in 0..marks.size {
+    match marks[column] {
+      :dot => result[column] == top[column]
+      :cell(cell) => result[column] == cell
+    }
+  }
+
+  List.filled_by(marks.size, column => match marks[column] {
+    :dot => top[column]
+    :cell(cell) => cell
+  })
+}
+
+// One row's part of one block.
+type Piece { line: read RowLine, cells: List<Cell> }
+
+// The count on the left of a row's first letter says where its numbering starts.
+fn find_start(pieces: [Piece]) -> Start {
+  first = pieces.first_where(piece => piece.cells.any(cell => cell.is_letter())) else return 1
+  count = first.line.left_count else return 1
+  Start.of(count) else fail refusal(first.line, "a row can't start at position {count}")
+}
+
+// Checks the counts on a line that has `added` letters, and comes after `before` of its row's.
+fn check_counts(line: RowLine, start: Start, before: Size, added: Size) {
+  first = position(start, before + 1)
+  last = position(start, before + added)
+
+  // Other programs mark a line of gaps with the row's last position on both sides, or with 0 if
+  // the row hasn't begun.
+  stand_in = if before + added == 0 { 0 } else { last }
+  if line.left_count is some(count) and count != first {
+    if added > 0 or (count != last and count != stand_in) {
+      fail refusal(line, "{line.name} is printed as starting at {count}, but starts at {first}")
+    }
+  }
+
+  if line.right_count is some(count) and count != last and count != stand_in {
+    fail refusal(line, "{line.name} is printed as ending at {count}, but ends at {last}")
+  }
+}
+
+fn join_row(name: Str, pieces: [Piece]) -> Row {
+  var row = Row { name, start: find_start(pieces), cells: [] }, before: Size = 0
+  for piece in pieces {
+    added = cells.letter_count(piece.cells)
+    check_counts(piece.line, row.start, before, added)
+    row.cells.extend(piece.cells)
+    before += added
+  }
+
+  row
+}
+
+fn join_rows(blocks: [Block]) -> List<Row> {
+  names = Set.of(blocks[0].rows.map(line => line.name))
+  var pieces = List.filled_by(names.size, _ => List<Piece>())
+  for block in blocks {
+    lines = lines_in_order(block, names)
+    top = top_cells(lines[0])
+    for index, line in lines {
+      pieces[index].push(Piece { line, cells: fill_dots(line.marks, top) })
+    }
+  }
+
+  pieces.map(row => join_row(row[0].line.name, row))
+}
+
+pub fn read_alignment(file: [u8]) -> Alignment {
+  page = blocks.read_page(file)
+  Alignment { comments: page.comments, rows: join_rows(page.blocks) }
+}
