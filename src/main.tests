@@ -1,0 +1,50 @@
+// These tests run the real main on a simulated machine.
+import server/scenarios { CommandResult, run_command }
+
+const sample = """
+  # A sample with every part of the format.
+  ref   8 ACG--TACGT 15
+  one   8 ..T..-.... 14
+  two   8 ...CA..N.. 17
+  three 8 .......... 15
+
+  ref   16 GGCA 19
+  one   15 ...- 17
+  two   18 .... 21
+  three 16 ?... 19
+  """
+
+fn with_tool(scene: fn()) {
+  files: [(Str, [u8])] = [("sample", sample)]
+  scenarios.run(main, autostart: false, files: files, scene)
+}
+
+fn printed(text: Str) -> CommandResult { CommandResult { stdout: "{text}\n" } }
+
+fn refused(exit_code: u8, reason: Str) -> CommandResult {
+  CommandResult { exit_code, stderr: "genestack: {reason}\n" }
+}
+
+test "check lists the rows" with scenarios {
+  with_tool(() => {
+    expect run_command("check sample") == printed("""
+      4 rows of 14 columns. No printed count is wrong.
+
+      row    positions  letters  unknown
+      ref    8 to 19         12        0
+      one    8 to 17         10        0
+      two    8 to 21         14        1
+      three  8 to 19         12        1
+      """)
+    expect run_command("check -", input: "a -").stdout.contains("a    none")
+  })
+}
+
+test "a bad file exits with 1, and a bad command with 2" with scenarios {
+  with_tool(() => {
+    expect run_command("check -", input: "a AC-T 4")
+      == refused(1, "line 1: a is printed as ending at 4, but ends at 3")
+    expect run_command("check missing") == refused(2, "\"missing\": no such file or folder")
+    expect run_command(each("", "check", "nothing sample")).exit_code == 2
+  })
+}
