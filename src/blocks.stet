@@ -31,6 +31,12 @@ const tab_stop = 8
 
 pub fn Block.width(self) -> Size { @rows[0].marks.size }
 
+// The block's column that's printed at this offset, if any.
+pub fn Block.column_at(self, offset: Int) -> Size? {
+  column = @offsets.partition_point(each => each < offset)
+  if @offsets.get(column) == offset { column } else { none }
+}
+
 // Guides point at columns by where they're printed, so a tab has to become what it looks like.
 fn expand_tabs(line: Str) -> Text {
   var expanded = "", offset = 0

@@ -3,6 +3,7 @@ import ./alignment { Alignment, Row }
 import ./blocks { Block, InvalidFile, Mark, RowLine }
 import ./cells { Cell }
 import ./numbering { Start, position }
+import ./rulers
 
 // Puts a block's lines in the order of `names`, which are the first block's.
 fn lines_in_order(block: Block, names: Set<Text>) -> List<read RowLine> {
@@ -115,5 +116,13 @@ fn join_rows(blocks: [Block]) -> List<Row> {
 
 pub fn read_alignment(file: [u8]) -> Alignment {
   page = blocks.read_page(file)
-  Alignment { comments: page.comments, rows: join_rows(page.blocks) }
+  rows = join_rows(page.blocks)
+  positions = numbering.positions(rows[0].start, rows[0].cells)
+  var first_column: Size = 0
+  for block in page.blocks {
+    rulers.check(block.guides, block, positions[first_column..first_column + block.width()])
+    first_column += block.width()
+  }
+
+  Alignment { comments: page.comments, rows }
 }

@@ -3,6 +3,8 @@ import server/scenarios { CommandResult, run_command }
 
 const sample = """
   # A sample with every part of the format.
+            10
+          ..|....|..
   ref   8 ACG--TACGT 15
   one   8 ..T..-.... 14
   two   8 ...CA..N.. 17

@@ -43,3 +43,11 @@ pub fn letters_before(row: [Cell]) -> List<Size> {
 
   counts
 }
+
+// The position of the letter in each column, or none for a gap.
+pub fn positions(start: Start, row: [Cell]) -> List<Int?> {
+  counts = letters_before(row)
+  List.filled_by(row.size, column => {
+    if row[column].is_letter() { some(position(start, counts[column + 1])) } else { none }
+  })
+}
