@@ -1,6 +1,7 @@
 // Joins a file's blocks into whole rows, and checks the counts that are printed beside them.
 import ./alignment { Alignment, Row }
 import ./blocks { Block, InvalidFile, Mark, RowLine }
+import ./brackets
 import ./cells { Cell }
 import ./numbering { Start, position }
 import ./rulers
@@ -118,11 +119,13 @@ pub fn read_alignment(file: [u8]) -> Alignment {
   page = blocks.read_page(file)
   rows = join_rows(page.blocks)
   positions = numbering.positions(rows[0].start, rows[0].cells)
-  var first_column: Size = 0
+  var regions = brackets.Collector(), first_column: Size = 0
   for block in page.blocks {
-    rulers.check(block.guides, block, positions[first_column..first_column + block.width()])
+    ruler_lines = block.guides.filter(line => not brackets.has_brackets(line))
+    rulers.check(ruler_lines, block, positions[first_column..first_column + block.width()])
+    regions.add_block(block.guides.filter(line => brackets.has_brackets(line)), block, first_column)
     first_column += block.width()
   }
 
-  Alignment { comments: page.comments, rows }
+  Alignment { comments: page.comments, rows, regions: regions.finish() }
 }

@@ -5,11 +5,14 @@ const sample = """
   # A sample with every part of the format.
             10
           ..|....|..
+          [exon1][==  exon 2
+            ^ site
   ref   8 ACG--TACGT 15
   one   8 ..T..-.... 14
   two   8 ...CA..N.. 17
   three 8 .......... 15
 
+           ==] exon 2
   ref   16 GGCA 19
   one   15 ...- 17
   two   18 .... 21

@@ -1,0 +1,176 @@
+// Reads the brackets that label regions. A region may span blocks, and may overlap others.
+import unicode
+import ./alignment { Region }
+import ./blocks { Block, GuideLine, InvalidFile }
+
+const bracket_symbols = ascii_set("[]^")
+const filler = ascii_set("-=")
+
+pub fn has_brackets(line: GuideLine) -> Bool {
+  line.text.find_in(bracket_symbols) is not none or line.text.trim_start().starts_with("=")
+}
+
+// The part of a region that one block shows. An end that lies in another block is none.
+type Part { line_number: Int, label: Text, first: Size?, last: Size? }
+
+// One of [, ] and ^, with the alignment's column that it points at and the label that follows it.
+type Bracket { symbol: u8, column: Size, label: Text }
+
+fn refusal(line_number: Int, reason: Str) -> InvalidFile { InvalidFile { line_number, reason } }
+
+fn is_filler(word: Str) -> Bool { word.skip(0, filler) == word.size }
+
+// Drops the filler around a label, if it touches a bracket or stands alone. So a label such as
+// "-35 box" keeps its dash.
+fn read_label(text: Str, ends_at_bracket: Bool) -> Text {
+  first = text.skip(0, filler)
+  var end = text.size
+  while ends_at_bracket and end > first and filler.has(text[end - 1]) { end -= 1 }
+  words = text[first..end].words().list()
+  first_word = words.find_where(word => not is_filler(word)) else return ""
+  last_word = words.find_last_where(word => not is_filler(word)) else return ""
+  words[first_word..last_word + 1].join(" ")
+}
+
+// A square bracket stands over its region's end, or just outside it.
+fn column_of(symbol: u8, offset: Int, block: Block) -> Size? {
+  block.column_at(offset) else match symbol {
+    '[' => block.column_at(offset + 1)
+    ']' => block.column_at(offset - 1)
+    else => none
+  }
+}
+
+// Returns the label that comes before any bracket, and then the brackets.
+fn split_line(line: GuideLine, block: Block, first_column: Size) -> (Text, List<Bracket>) {
+  texts = line.text.split_in(bracket_symbols).list()
+  labels = List.filled_by(texts.size, index => read_label(texts[index], index + 1 < texts.size))
+  var brackets = List<Bracket>(), offset = 0
+  for index, symbol in line.text.bytes.filter(byte => bracket_symbols.has(byte)) {
+    offset += unicode.display_width(texts[index])
+    column = column_of(symbol, offset, block)
+      else fail refusal(line.line_number, "a {Char(symbol)} isn't at a column of the top row")
+    brackets.push(Bracket { symbol, column: first_column + column, label: labels[index + 1] })
+    offset += 1
+  }
+
+  (labels[0], brackets)
+}
+
+// A part's label is inside its brackets, or else just after them.
+fn one_label(inside: Str, after: Str, line_number: Int) -> Text {
+  if inside.is_empty() { return after }
+  if not after.is_empty() {
+    fail refusal(line_number, "\"{after}\" belongs to no bracket")
+  }
+
+  inside
+}
+
+fn read_parts(line: GuideLine, block: Block, first_column: Size) -> List<Part> {
+  line_number = line.line_number
+  (leading, brackets) = split_line(line, block, first_column)
+  if brackets.is_empty() {
+    return [Part { line_number, label: leading, first: none, last: none }]
+  }
+
+  if not leading.is_empty() and brackets[0].symbol != ']' {
+    fail refusal(line_number, "\"{leading}\" belongs to no bracket")
+  }
+
+  var parts = List<Part>(), open: Bracket? = none
+  for index, bracket in brackets {
+    last = bracket.column
+    part = match (open.take(), bracket.symbol) {
+      (none, '[') => {
+        open = bracket
+        continue
+      }
+      (none, '^') => Part { line_number, label: "", first: last, last }
+      (none, _) if index == 0 => Part { line_number, label: leading, first: none, last }
+      (some(opening), ']') => Part {
+        line_number,
+        label: opening.label,
+        first: opening.column,
+        last,
+      }
+      else => fail refusal(line_number, "brackets that overlap need a line each")
+    }
+
+    parts.push(Part { ..part, label: one_label(part.label, bracket.label, line_number) })
+  }
+
+  if open is some(opening) {
+    parts.push(Part { line_number, label: opening.label, first: opening.column, last: none })
+  }
+
+  parts
+}
+
+// Where a region was opened.
+type Opening { line_number: Int, first: Size }
+
+// Collects a file's regions, one block at a time.
+pub type Collector { open: Map<Text, Opening> = Map(), closed: List<(Region, Int)> = [] }
+
+pub fn Collector.new() -> Collector { Collector {} }
+
+fn overlap(line_number: Int, label: Str) -> InvalidFile {
+  refusal(line_number, "two regions named \"{label}\" overlap")
+}
+
+fn Collector.add_part(edit self, part: Part) {
+  Part { line_number, label, first, last } = part
+  if label.is_empty() { fail refusal(line_number, "a bracket has no label") }
+  if first is some(column) {
+    if @open.has(label) and last is none { fail overlap(line_number, label) }
+    if last is some(end) {
+      return @closed.push((Region { first: column, last: end, label }, line_number))
+    }
+
+    @open[label] = Opening { line_number, first: column }
+  } else {
+    opening = @open.get(label)
+      else fail refusal(line_number, "\"{label}\" isn't open from an earlier block")
+    if last is some(end) {
+      @closed.push((Region { first: opening.first, last: end, label }, opening.line_number))
+      _ = @open.swap_remove(label)
+    }
+  }
+}
+
+// `first_column` is how many columns the earlier blocks have.
+pub fn Collector.add_block(edit self, lines: [GuideLine], block: Block, first_column: Size) {
+  parts = lines.flat_map(line => read_parts(line, block, first_column))
+
+  // Earlier blocks' regions go first, so that the order of a block's lines doesn't matter.
+  for part in parts {
+    if part.first is none { @add_part(part) }
+  }
+
+  for part in parts {
+    if part.first is not none { @add_part(part) }
+  }
+}
+
+// Returns the regions from left to right.
+pub fn Collector.finish(self) -> List<Region> {
+  for label, opening in @open {
+    fail refusal(opening.line_number, "\"{label}\" is never closed")
+  }
+
+  // If namesakes could overlap, their ends couldn't be paired once they were wrapped another way.
+  var last_columns = Map<Text, Size>(), regions = List<Region>()
+  for (region, line_number) in @closed.sorted_by(
+    ((each, _)) => (each.first, each.last, each.label[..])
+  ) {
+    if last_columns.get(region.label) is some(last) and last >= region.first {
+      fail overlap(line_number, region.label)
+    }
+
+    last_columns[region.label] = region.last
+    regions.push(region)
+  }
+
+  regions
+}

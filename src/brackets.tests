@@ -1,0 +1,42 @@
+import ./helpers { refusal_of }
+import ./join
+
+fn regions_of(file: Str) -> List<Text> {
+  join.read_alignment(file).regions.map(region => "{region.first}-{region.last} {region.label}")
+}
+
+test "a label goes inside its brackets, or after them" {
+  line = each("   [exon 1]", "   [------] exon 1", "   [      ]exon  1 ", "   [======] exon 1")
+  expect regions_of("{line}\nA ACGTACGTACGT") == ["1-8 exon 1"]
+  expect regions_of("A ACGTACGTACGT\n{line}") == ["1-8 exon 1"]
+  expect regions_of("  [-- -35 - D- --]\nA ACGTACGTACGTACGT") == ["0-15 -35 - D-"]
+}
+
+test "a line may have several regions, and lines may overlap" {
+  expect regions_of("   [-型-][b]^ G>A\n    [] c\nA ACGTACGTACGT")
+    == ["1-6 型", "2-3 c", "7-9 b", "10-10 G>A"]
+}
+
+test "a bracket may stand just outside its letters" {
+  expect regions_of(" [ a ]\n     [ b ]\nA ACG TAC") == ["0-2 a", "3-5 b"]
+}
+
+test "a region carries on until it's closed" {
+  middle = each("", "  == a\n", "  = a =\n")
+  end = each("  =] a", " a ]")
+  expect regions_of("   [ a\nA AC\n\n{middle}A GT\n\n{end}\nA AC") == ["1-5 a"]
+  expect regions_of("  [ a\nA AC\n\n   [ a\n  ] a\nA GT\n\n  ] a\nA A") == ["0-2 a", "3-4 a"]
+}
+
+test "brackets that can't be placed are refused" {
+  expect refusal_of("  [ a\nA ACG") == "1: \"a\" is never closed"
+  expect refusal_of("  {each("]", "==")} a\nA ACG") == "1: \"a\" isn't open from an earlier block"
+  expect refusal_of("  [=]\nA ACG") == "1: a bracket has no label"
+  expect refusal_of("  [ long ]\nA ACG") == "1: a ] isn't at a column of the top row"
+  expect refusal_of(" ^ a\nA ACG") == "1: a ^ isn't at a column of the top row"
+  expect refusal_of("  {each("[a] b", "b [a]")}\nA ACGTA") == "1: \"b\" belongs to no bracket"
+  expect refusal_of("  {each("[[a]]", "[a]]", "[^a]")}\nA ACGTA")
+    == "1: brackets that overlap need a line each"
+  expect refusal_of("  [] a\n   [] a\nA ACG") == "2: two regions named \"a\" overlap"
+  expect refusal_of("  [ a\n   [ a\nA ACG") == "2: two regions named \"a\" overlap"
+}
