@@ -14,3 +14,23 @@ pub data Alignment { comments: List<Text>, rows: List<Row>, regions: List<Region
 pub fn Alignment.reference(self) -> read Row { @rows[0] }
 
 pub fn Alignment.width(self) -> Size { @rows[0].cells.size }
+
+// Moves the row with this name to the top. Returns false if there's no such row.
+pub fn Alignment.change_reference(edit self, name: Str) -> Bool {
+  claim result == (old @rows).any(row => row.name == name)
+  claim if result { @rows[0].name == name }
+  claim is_permutation(@rows, old @rows)
+  claim @regions == old @regions
+
+  index = @rows.find_where(row => row.name == name) else return false
+  rows = [@rows[index]] + @rows[..index] + @rows[index + 1..]
+
+  // allow(slow-guard): it compares one size for each row, once in a run.
+  self = Alignment { ..self, rows }
+  true
+}
+
+// The labels of the regions that share a column with `first..end`.
+pub fn Alignment.labels(self, first: Size, end: Size) -> List<Text> {
+  @regions.filter(region => region.first < end and first <= region.last).map(region => region.label)
+}

@@ -45,6 +45,46 @@ test "check lists the rows" with scenarios {
   })
 }
 
+test "diff lists each variant's differences, with their regions" with scenarios {
+  with_tool(() => {
+    expect run_command("diff sample") == printed("""
+      Reference: ref, positions 8 to 19
+
+      one: 1 substitution, 0 insertions, 2 deletions, 9 matches
+        substitution  10G>T  in exon1, site
+        deletion      11delT  in exon1
+        deletion      19delA
+
+      two: 0 substitutions, 1 insertion, 0 deletions, 11 matches
+        insertion     10_11insCA  in exon1
+        unknown       13?  in exon 2
+
+      three: 0 substitutions, 0 insertions, 0 deletions, 11 matches
+        unknown       16?  in exon 2
+      """)
+  })
+}
+
+test "diff numbers by the chosen reference" with scenarios {
+  with_tool(() => {
+    expect run_command("diff -r b -", input: "a 5 A-CGT\nc .-..N\nb 1 -T.A.") == printed("""
+      Reference: b, positions 1 to 4
+
+      a: 1 substitution, 1 insertion, 1 deletion, 2 matches
+        insertion     -1_1insA
+        deletion      1delT
+        substitution  3A>G
+
+      c: 1 substitution, 1 insertion, 1 deletion, 1 match
+        insertion     -1_1insA
+        deletion      1delT
+        substitution  3A>G
+        unknown       4?
+      """)
+    expect run_command("diff sample --reference four") == refused(2, "no row is named four")
+  })
+}
+
 test "a bad file exits with 1, and a bad command with 2" with scenarios {
   with_tool(() => {
     expect run_command("check -", input: "a AC-T 4")

@@ -2,6 +2,7 @@
 import unicode
 import ./alignment { Alignment, Row }
 import ./cells
+import ./differences { Kind }
 import ./numbering { position }
 
 fn span(row: Row) -> Text {
@@ -19,4 +20,32 @@ pub fn summary(alignment: Alignment) -> Text {
   size = "{alignment.rows.size.with_noun("row")} of {alignment.width().with_noun("column")}"
   "{size}. No printed count is wrong.\n\n"
     + unicode.format_table(lines, [:left, :left, :right, :right])
+}
+
+fn heading(reference: Row) -> Text { "Reference: {reference.name}, positions {span(reference)}\n" }
+
+fn variant_differences(alignment: Alignment, variant: Row) -> Text {
+  reference = alignment.reference()
+  changes = differences.find(reference.cells, variant.cells)
+  var totals = [Kind.substitution, :insertion, :deletion].map(
+    kind => changes.count(change => change.kind == kind).with_noun(kind.name)
+  )
+  matches = differences.match_count(reference.cells, variant.cells)
+  totals.push(matches.with_noun("match", "matches"))
+
+  var text = "{variant.name}: {totals.join(", ")}\n"
+  for change in changes {
+    text.add("  {change.kind.name.pad_end(12)}  {change.name(reference.start)}")
+    labels = alignment.labels(change.first_column, change.end_column)
+    if not labels.is_empty() { text.add("  in {labels.join(", ")}") }
+    text.add("\n")
+  }
+
+  text
+}
+
+pub fn all_differences(alignment: Alignment) -> Text {
+  var text = heading(alignment.reference())
+  for variant in alignment.rows[1..] { text.add("\n{variant_differences(alignment, variant)}") }
+  text
 }
