@@ -7,6 +7,8 @@ pub data Row { name: Text, start: Start, cells: List<Cell> }
 // A labeled run of columns, including both ends. Columns don't depend on which row is on top.
 pub data Region { first: Size, last: Size, label: Text } where first <= last
 
+pub fn Region.overlaps(self, first: Size, end: Size) -> Bool { @first < end and first <= @last }
+
 // The top row is the reference.
 pub data Alignment { comments: List<Text>, rows: List<Row>, regions: List<Region> }
   where rows.size > 0 and every row in rows { row.cells.size == rows[0].cells.size }
@@ -32,5 +34,5 @@ pub fn Alignment.change_reference(edit self, name: Str) -> Bool {
 
 // The labels of the regions that share a column with `first..end`.
 pub fn Alignment.labels(self, first: Size, end: Size) -> List<Text> {
-  @regions.filter(region => region.first < end and first <= region.last).map(region => region.label)
+  @regions.filter(region => region.overlaps(first, end)).map(region => region.label)
 }

@@ -2,6 +2,7 @@ import cli
 import io
 import system
 import ./alignment { Alignment }
+import ./draw
 import ./join
 import ./report
 
@@ -9,13 +10,20 @@ import ./report
 type Command =
   | check(file: cli.FileOrDash)            // check the printed counts, and list the rows
   | diff(file: cli.FileOrDash, Comparing)  // list each variant's differences from the reference
+  | draw(file: cli.FileOrDash, Drawing)    // draw the blocks again
 
 data Comparing {
   reference: Text?,  // the row to compare with, in place of the top one
 }
 
+data Drawing {
+  reference: Text?,        // the row to put on top
+  width: draw.Width = 60,  // how many columns a block has
+}
+
 Command is cli.Cli
 Comparing is cli.Cli { reference as "-r --reference NAME" }
+Drawing is cli.Cli { reference as "-r --reference NAME", width as "-w --width N" }
 
 type Failure { exit_code: u8, message: LogLine }
 
@@ -43,6 +51,7 @@ fn answer(command: Command) -> Text {
   match command {
     :check(file) => report.summary(load(file.path(), none))
     :diff(file, options) => report.all_differences(load(file.path(), options.reference))
+    :draw(file, options) => draw.draw(load(file.path(), options.reference), options.width)
   }
 }
 

@@ -85,6 +85,33 @@ test "diff numbers by the chosen reference" with scenarios {
   })
 }
 
+test "draw puts the chosen reference on top, at the chosen width" with scenarios {
+  with_tool(() => {
+    expect run_command("draw sample -r two -w 8") == printed("""
+      # A sample with every part of the format.
+
+               [=====] exon1
+                 ^ site
+                      [ exon 2
+                10
+                 |
+      two    8 ACGCATAN 15
+      ref    8 ...--..C 13
+      one    8 ..T---.C 12
+      three  8 ...--..C 13
+
+               ====] exon 2
+                  20
+                   |
+      two   16 GTGGCA 21
+      ref   14 ...... 19
+      one   13 .....- 17
+      three 14 ..?... 19
+      """)
+    expect run_command("draw sample --width 0").exit_code == 2
+  })
+}
+
 test "a bad file exits with 1, and a bad command with 2" with scenarios {
   with_tool(() => {
     expect run_command("check -", input: "a AC-T 4")
