@@ -11,9 +11,10 @@ type Command =
   | check(file: cli.FileOrDash)            // check the printed counts, and list the rows
   | diff(file: cli.FileOrDash, Comparing)  // list each variant's differences from the reference
   | draw(file: cli.FileOrDash, Drawing)    // draw the blocks again
+  | pick(file: cli.FileOrDash, Comparing)  // pick a few positions that tell the variants apart
 
 data Comparing {
-  reference: Text?,  // the row to compare with, in place of the top one
+  reference: Text?,  // the row that gives the positions, in place of the top one
 }
 
 data Drawing {
@@ -52,6 +53,7 @@ fn answer(command: Command) -> Text {
     :check(file) => report.summary(load(file.path(), none))
     :diff(file, options) => report.all_differences(load(file.path(), options.reference))
     :draw(file, options) => draw.draw(load(file.path(), options.reference), options.width)
+    :pick(file, options) => report.picked_positions(load(file.path(), options.reference))
   }
 }
 

@@ -112,6 +112,36 @@ test "draw puts the chosen reference on top, at the chosen width" with scenarios
   })
 }
 
+test "pick shows each row at the picked positions, and the rows that are left alike"
+    with scenarios {
+  with_tool(() => {
+    expect run_command("pick sample") == printed("""
+      Reference: ref, positions 8 to 19
+      Picked: 2 positions
+
+      position  10           10.1
+      region    exon1, site  exon1
+      ref       G            -
+      one       T            -
+      two       G            C
+      three     G            -
+
+      No position tells these apart:
+        ref and three
+      """)
+    expect run_command("pick - -r b", input: "a A-T\nb 7 .C.") == printed("""
+      Reference: b, positions 7 to 9
+      Picked: 1 position
+
+      position  8
+      b         C
+      a         -
+      """)
+    expect run_command("pick -", input: "a AC")
+      == printed("Reference: a, positions 1 to 2\nPicked: 0 positions")
+  })
+}
+
 test "a bad file exits with 1, and a bad command with 2" with scenarios {
   with_tool(() => {
     expect run_command("check -", input: "a AC-T 4")

@@ -51,3 +51,16 @@ pub fn positions(start: Start, row: [Cell]) -> List<Int?> {
     if row[column].is_letter() { some(position(start, counts[column + 1])) } else { none }
   })
 }
+
+// Names every column. The gaps after position 12 are 12.1, 12.2 and so on.
+pub fn column_names(start: Start, row: [Cell]) -> List<Text> {
+  counts = letters_before(row)
+  var names = List<Text>(), gaps = 0
+  for column, cell in row {
+    gaps = if cell.is_letter() { 0 } else { gaps + 1 }
+    latest = position(start, counts[column + 1])
+    names.push(if gaps == 0 { "{latest}" } else { "{latest}.{gaps}" })
+  }
+
+  names
+}

@@ -4,6 +4,7 @@ import ./alignment { Alignment, Row }
 import ./cells
 import ./differences { Kind }
 import ./numbering { position }
+import ./panel { Pair }
 
 fn span(row: Row) -> Text {
   count = cells.letter_count(row.cells)
@@ -48,4 +49,36 @@ pub fn all_differences(alignment: Alignment) -> Text {
   var text = heading(alignment.reference())
   for variant in alignment.rows[1..] { text.add("\n{variant_differences(alignment, variant)}") }
   text
+}
+
+// What each row has in each of the columns.
+fn panel_table(alignment: Alignment, columns: [Size]) -> Text {
+  reference = alignment.reference()
+  names = numbering.column_names(reference.start, reference.cells)
+  var lines: List<List<Text>> = [["position"]]
+  lines[0].append(columns.map(column => names[column]))
+
+  var regions: List<Text> = ["region"]
+  regions.append(columns.map(column => alignment.labels(column, column + 1).join(", ")))
+  if regions[1..].any(labels => not labels.is_empty()) { lines.push(regions) }
+
+  for row in alignment.rows {
+    lines.push([row.name] + columns.map(column => cells.spell(row.cells[column..column + 1])))
+  }
+
+  unicode.format_table(lines, [])
+}
+
+fn pair_list(title: Str, pairs: [Pair], rows: [Row]) -> Text {
+  if pairs.is_empty() { return "" }
+  "\n{title}\n"
+    + pairs.map(pair => "  {rows[pair.one].name} and {rows[pair.other].name}\n").join("")
+}
+
+pub fn picked_positions(alignment: Alignment) -> Text {
+  rows = alignment.rows
+  picked = panel.pick(rows.map(row => row.cells), alignment.width())
+  var text = "{heading(alignment.reference())}Picked: {picked.columns.size.with_noun("position")}\n"
+  if not picked.columns.is_empty() { text.add("\n{panel_table(alignment, picked.columns)}") }
+  text + pair_list("No position tells these apart:", picked.alike, rows)
 }
