@@ -30,7 +30,19 @@ fn differ_anywhere(one: [Cell], other: [Cell]) -> Bool {
 
 // How many of the pairs that are still together each column would separate. Most columns are the
 // same in every row, so it keeps just those that vary.
-type Scores { columns: List<Size>, rows: List<List<Cell>>, counts: List<Int> }
+type Scores { columns: List<Size>, codes: List<List<u8>>, counts: List<Int> }
+
+// A cell as a byte, which is 0 if it's unknown. Scoring takes most of the time, and bytes let it
+// compare many columns at once.
+fn code(cell: Cell) -> u8 {
+  if cell.is_unknown { 0 } else { u8(Int(cell) + 1) }
+}
+
+fn codes_differ(one: u8, other: u8) -> Bool { one != other and min(one, other) != 0 }
+
+claim every one: Cell, other: Cell {
+  codes_differ(code(one), code(other)) == tells_apart(one, other)
+}
 
 fn Scores.new(rows: [List<Cell>], width: Size) -> Scores {
   var columns = List<Size>(), counts = List<Int>()
@@ -50,7 +62,7 @@ fn Scores.new(rows: [List<Cell>], width: Size) -> Scores {
     }
   }
 
-  Scores { rows: rows.map(row => columns.map(column => row[column])), columns, counts }
+  Scores { codes: rows.map(row => columns.map(column => code(row[column]))), columns, counts }
 }
 
 // The leftmost of the columns that separate the most pairs.
@@ -60,10 +72,10 @@ fn Scores.best_column(self) -> Size {
 }
 
 fn Scores.remove(edit self, pair: Pair) {
-  one = @rows[pair.one]
-  other = @rows[pair.other]
-  for index, cell in one {
-    if tells_apart(cell, other[index]) { @counts[index] -= 1 }
+  one = @codes[pair.one][..@counts.size]
+  other = @codes[pair.other][..@counts.size]
+  for index, edit count in @counts {
+    count -= if codes_differ(one[index], other[index]) { 1 } else { 0 }
   }
 }
 
