@@ -7,20 +7,61 @@ pub data Pair { one: Size, other: Size }
 // `alike` has the pairs that no column at all tells apart.
 pub data Panel { columns: List<Size>, alike: List<Pair> }
 
+// Whether both rows have a known letter or a gap in this column, and not the same one.
+spec fn differs_at(rows: [List<Cell>], column: Int, pair: Pair) -> Bool {
+  if pair.one >= rows.size or pair.other >= rows.size { return false }
+  one = rows[pair.one].get(column) else return false
+  other = rows[pair.other].get(column) else return false
+  one != other and one is :a | :c | :g | :t | :gap and other is :a | :c | :g | :t | :gap
+}
+
 fn separates(rows: [List<Cell>], column: Size, pair: Pair) -> Bool {
+  claim result == differs_at(rows, column, pair)
+
   tells_apart(rows[pair.one][column], rows[pair.other][column])
 }
 
+spec fn any_separates(rows: [List<Cell>], columns: [Size], pair: Pair) -> Bool {
+  any column in columns { differs_at(rows, column, pair) }
+}
+
+// Whether `column` separates the pair, and no other of `columns` does.
+spec fn alone_separates(rows: [List<Cell>], column: Int, columns: [Size], pair: Pair) -> Bool {
+  differs_at(rows, column, pair)
+    and every other in columns { other == column or not differs_at(rows, other, pair) }
+}
+
 fn all_pairs(row_count: Size) -> List<Pair> {
+  claim every pair in result { pair.one < pair.other < row_count }
+  claim every pair: Pair {
+    if pair.one < pair.other < row_count { result.has(pair) }
+  }
+
   var pairs = List<Pair>()
   for one in 0..row_count {
-    for other in one + 1..row_count { pairs.push(Pair { one, other }) }
+    invariant every pair: Pair {
+      if pair.one < one and pair.one < pair.other < row_count { pairs.has(pair) }
+    }
+
+    for other in one + 1..row_count {
+      invariant every pair: Pair {
+        if pair.one < pair.other < row_count
+            and (pair.one < one or (pair.one == one and pair.other < other)) {
+          pairs.has(pair)
+        }
+      }
+
+      pairs.push(Pair { one, other })
+    }
   }
 
   pairs
 }
 
 fn differ_anywhere(one: [Cell], other: [Cell]) -> Bool {
+  require one.size == other.size
+  claim result == any column in 0..one.size { tells_apart(one[column], other[column]) }
+
   for column, cell in one {
     if tells_apart(cell, other[column]) { return true }
   }
@@ -81,8 +122,12 @@ fn Scores.remove(edit self, pair: Pair) {
 
 // Keeps taking the column that separates the most of the remaining pairs.
 fn cover(rows: [List<Cell>], width: Size, pairs: [Pair]) -> List<Size> {
+  claim every pair in pairs { any_separates(rows, result, pair) }
+
   var columns = List<Size>(), scores = Scores(rows, width), together = copy pairs
   while not together.is_empty() {
+    invariant every pair in pairs { together.has(pair) or any_separates(rows, columns, pair) }
+
     column = scores.best_column()
     for pair in together {
       if separates(rows, column, pair) { scores.remove(pair) }
@@ -96,6 +141,8 @@ fn cover(rows: [List<Cell>], width: Size, pairs: [Pair]) -> List<Size> {
 }
 
 fn is_needed(rows: [List<Cell>], column: Size, columns: [Size], pairs: [Pair]) -> Bool {
+  claim result == any pair in pairs { alone_separates(rows, column, columns, pair) }
+
   pairs.any(pair => {
     separates(rows, column, pair)
       and not columns.any(other => other != column and separates(rows, other, pair))
@@ -104,8 +151,19 @@ fn is_needed(rows: [List<Cell>], column: Size, columns: [Size], pairs: [Pair]) -
 
 // Drops the columns that later choices made needless.
 fn trim(rows: [List<Cell>], chosen: [Size], pairs: [Pair]) -> List<Size> {
+  proved require every pair in pairs { any_separates(rows, chosen, pair) }
+  claim every pair in pairs { any_separates(rows, result, pair) }
+  claim every column in result {
+    any pair in pairs { alone_separates(rows, column, result, pair) }
+  }
+
   var columns = copy chosen
-  for column in chosen {
+  for index, column in chosen {
+    invariant every pair in pairs { any_separates(rows, columns, pair) }
+    invariant every kept in columns {
+      chosen[index..].has(kept) or any pair in pairs { alone_separates(rows, kept, columns, pair) }
+    }
+
     if not is_needed(rows, column, columns, pairs) { columns.retain(other => other != column) }
   }
 
@@ -114,8 +172,26 @@ fn trim(rows: [List<Cell>], chosen: [Size], pairs: [Pair]) -> List<Size> {
 
 // The smallest set is too slow to find in general, so this one is greedy, with nothing to spare.
 pub fn pick(rows: [List<Cell>], width: Size) -> Panel {
+  require every row in rows { row.size == width }
+  claim every pair: Pair {
+    if pair.one < pair.other < rows.size {
+      any_separates(rows, result.columns, pair) or result.alike.has(pair)
+    }
+  }
+
+  claim every column in result.columns {
+    any pair: Pair { alone_separates(rows, column, result.columns, pair) }
+  }
+
+  claim every pair in result.alike {
+    every column in 0..width { not differs_at(rows, column, pair) }
+  }
+
   var distinct = List<Pair>(), alike = List<Pair>()
-  for pair in all_pairs(rows.size) {
+  pairs = all_pairs(rows.size)
+  for index, pair in pairs {
+    invariant every done in pairs[..index] { distinct.has(done) or alike.has(done) }
+
     if differ_anywhere(rows[pair.one], rows[pair.other]) {
       distinct.push(pair)
     } else {
