@@ -142,6 +142,38 @@ test "pick shows each row at the picked positions, and the rows that are left al
   })
 }
 
+test "rows that spell the same sequence with their gaps elsewhere are pointed out" with scenarios {
+  with_tool(() => {
+    file = "a CA-T\nb .-A.\nc ...."
+    expect run_command("diff -", input: file) == printed("""
+      Reference: a, positions 1 to 3
+
+      b: 0 substitutions, 1 insertion, 1 deletion, 2 matches
+        deletion      2delA
+        insertion     2_3insA
+        These cancel out: the two rows differ only in where their gaps are drawn.
+
+      c: 0 substitutions, 0 insertions, 0 deletions, 3 matches
+      """)
+    expect run_command("pick -", input: file) == printed("""
+      Reference: a, positions 1 to 3
+      Picked: 1 position
+
+      position  2
+      a         A
+      b         -
+      c         A
+
+      No position tells these apart:
+        a and c
+
+      These differ only in where their gaps are drawn:
+        a and b
+        b and c
+      """)
+  })
+}
+
 test "a bad file exits with 1, and a bad command with 2" with scenarios {
   with_tool(() => {
     expect run_command("check -", input: "a AC-T 4")
