@@ -58,7 +58,8 @@ fn clean_line(raw: [u8], line_number: Int) -> Text {
   text = raw.utf8() else fail InvalidFile { line_number, reason: "the line isn't UTF-8" }
   line = expand_tabs(text.trim_end())
   for char in line.chars {
-    if char.is_unsafe_to_print() {
+    // In a name, a byte order mark would be lost if that row were redrawn on the first line.
+    if char.is_unsafe_to_print() or char == '\u{feff}' {
       fail InvalidFile { line_number, reason: "the line has a control character" }
     }
   }

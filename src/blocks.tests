@@ -41,6 +41,7 @@ test "a line that can't be read is refused" {
   expect refusal(each("A", "A 1", "A 1 2")) == "1: A has no letters, dots or dashes after it"
   expect refusal("A C 9223372036854775808") == "1: the number 9223372036854775808 is too large"
   expect refusal("A\u{1b}[2J C") == "1: the line has a control character"
+  expect refusal("A C\n\u{feff}B .") == "2: the line has a control character"
   expect refusal(['A', 255, ' ', 'C']) == "1: the line isn't UTF-8"
   expect refusal("A C\n\n A C")
     == "3: this block has only indented lines, and a row's name has to start its line"
