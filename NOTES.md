@@ -24,3 +24,22 @@ SPEC.md gives no file format, so README.md defines one. These choices most need 
 5. The picked positions tell apart every two variants that can be told apart, and I'm told of
    those that can't.
 6. A file whose printed counts disagree with its letters is refused, with the line at fault.
+
+## Other rules
+- Letters may be in either case, and are printed in capitals. U and amino acids are refused.
+- A file has to be UTF-8, with no control characters. A tab moves to the next multiple of 8.
+- Only the first mistake that's found in a file is reported, and nothing is printed before it.
+- A row's first position is at most 10^18 from zero.
+- A line of only gaps may have its row's latest position on either side, or 0 if the row hasn't
+  begun. `draw` prints no counts on such a line.
+- A square bracket may stand on the space just outside its region's end.
+- Regions may overlap, unless they have the same label.
+- Substitutions side by side are listed one by one. Columns where both rows have a gap don't split
+  an insertion or a deletion.
+- A difference is in every region that it shares a column with.
+- `pick` takes the column that separates the most pairs that are still together, and the leftmost
+  of equals. A gap differs from a known letter. Rows that can't be told apart don't make it fail.
+- `diff` and `pick` point out rows that spell the same sequence with their gaps in other places.
+- `draw` wraps at 60 columns by default. It moves the reference to the top and keeps the other rows
+  in order, gathers comments at the top, and draws a new ruler at every tenth position that has
+  room for its number. Only a match is drawn as a dot.
