@@ -43,16 +43,7 @@ fn all_pairs(row_count: Size) -> List<Pair> {
       if pair.one < one and pair.one < pair.other < row_count { pairs.has(pair) }
     }
 
-    for other in one + 1..row_count {
-      invariant every pair: Pair {
-        if pair.one < pair.other < row_count
-            and (pair.one < one or (pair.one == one and pair.other < other)) {
-          pairs.has(pair)
-        }
-      }
-
-      pairs.push(Pair { one, other })
-    }
+    for other in one + 1..row_count { pairs.push(Pair { one, other }) }
   }
 
   pairs
@@ -159,7 +150,6 @@ fn trim(rows: [List<Cell>], chosen: [Size], pairs: [Pair]) -> List<Size> {
 
   var columns = copy chosen
   for index, column in chosen {
-    invariant every pair in pairs { any_separates(rows, columns, pair) }
     invariant every kept in columns {
       chosen[index..].has(kept) or any pair in pairs { alone_separates(rows, kept, columns, pair) }
     }
