@@ -40,6 +40,7 @@ SPEC.md gives no file format, so README.md defines one. These choices most need 
 - `pick` takes the column that separates the most pairs that are still together, and the leftmost
   of equals. A gap differs from a known letter. Rows that can't be told apart don't make it fail.
 - `diff` and `pick` point out rows that spell the same sequence with their gaps in other places.
+  They never say so of a row that has an unknown letter anywhere.
 - `draw` wraps at 60 columns by default. It moves the reference to the top and keeps the other rows
   in order, gathers comments at the top, and draws a new ruler at every tenth position that has
   room for its number. Only a match is drawn as a dot.

@@ -59,10 +59,32 @@ pub fn tells_apart(one: Cell, other: Cell) -> Bool {
   one != other and not one.is_unknown and not other.is_unknown
 }
 
+pub spec fn without_gaps(row: [Cell]) -> [Cell] { row.filter(cell => cell != :gap) }
+
 // The sequence that these cells hold, without its gaps.
 pub fn letters(cells: [Cell]) -> List<Cell> { cells.filter(cell => cell.is_letter()) }
 
 pub fn letter_count(cells: [Cell]) -> Size { cells.count(cell => cell.is_letter()) }
+
+pub spec fn is_fully_known(row: [Cell]) -> Bool {
+  every cell in row { cell is :a | :c | :g | :t | :gap }
+}
+
+// Whether two rows are drawn differently, though their sequences match letter for letter.
+pub spec fn differ_only_in_gaps(one: [Cell], other: [Cell]) -> Bool {
+  one != other
+    and without_gaps(one) == without_gaps(other)
+    and is_fully_known(one)
+    and is_fully_known(other)
+}
+
+// A row's sequence, or none if it has an unknown letter and so can't be said to equal another.
+pub fn known_sequence(row: [Cell]) -> List<Cell>? {
+  claim (result is not none) == is_fully_known(row)
+  claim if result is some(sequence) { sequence == without_gaps(row) }
+
+  if row.any(cell => cell.is_unknown) { none } else { letters(row) }
+}
 
 pub fn spell(cells: [Cell]) -> Text {
   var text = ""

@@ -1,5 +1,5 @@
 // Finds and names the differences between the reference and a variant.
-import ./cells { Cell, is_match, letters, tells_apart }
+import ./cells { Cell, is_match, letters, tells_apart, without_gaps }
 import ./numbering { Start, position }
 
 // What one column holds. An unreadable one has two letters, of which at least one is unknown.
@@ -57,8 +57,6 @@ fn kind_of(run: Pairing, removed: [Cell], added: [Cell]) -> Kind {
     else => :unknown
   }
 }
-
-spec fn without_gaps(row: [Cell]) -> [Cell] { row.filter(cell => cell != :gap) }
 
 // Makes the changes to a sequence, going only by their positions and letters.
 spec fn patched(sequence: [Cell], changes: [Change]) -> [Cell]? {

@@ -174,6 +174,28 @@ test "rows that spell the same sequence with their gaps elsewhere are pointed ou
   })
 }
 
+test "rows with unknown letters are never said to spell the same sequence" with scenarios {
+  with_tool(() => {
+    file = "ref NA-\nw {each("N-A", ".-A")}"
+    expect run_command("diff -", input: file) == printed("""
+      Reference: ref, positions 1 to 2
+
+      w: 0 substitutions, 1 insertion, 1 deletion, 0 matches
+        unknown       1?
+        deletion      2delA
+        insertion     2_3insA
+      """)
+    expect run_command("pick -", input: file) == printed("""
+      Reference: ref, positions 1 to 2
+      Picked: 1 position
+
+      position  2
+      ref       A
+      w         -
+      """)
+  })
+}
+
 test "a bad file exits with 1, and a bad command with 2" with scenarios {
   with_tool(() => {
     expect run_command("check -", input: "a AC-T 4")

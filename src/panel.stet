@@ -191,3 +191,41 @@ pub fn pick(rows: [List<Cell>], width: Size) -> Panel {
 
   Panel { columns: trim(rows, cover(rows, width, distinct), distinct).sorted(), alike }
 }
+
+spec fn is_misaligned(rows: [List<Cell>], pair: Pair) -> Bool {
+  pair.one < pair.other < rows.size and cells.differ_only_in_gaps(rows[pair.one], rows[pair.other])
+}
+
+spec fn spells(row: [Cell], sequence: [Cell]) -> Bool {
+  cells.is_fully_known(row) and cells.without_gaps(row) == sequence
+}
+
+// The pairs that columns tell apart, though they're known to spell the same sequence.
+pub fn misaligned_pairs(rows: [List<Cell>]) -> List<Pair> {
+  claim every pair: Pair { result.has(pair) == is_misaligned(rows, pair) }
+
+  var by_sequence = Map<List<Cell>, List<Size>>(), pairs = List<Pair>()
+  for other, row in rows {
+    invariant every sequence, group in by_sequence {
+      every one in group { one < other and spells(rows[one], sequence) }
+    }
+
+    invariant every one in 0..other {
+      if cells.is_fully_known(rows[one]) {
+        any sequence, group in by_sequence { spells(rows[one], sequence) and group.has(one) }
+      }
+    }
+
+    invariant every pair in pairs { is_misaligned(rows, pair) }
+    invariant every pair: Pair {
+      if pair.other < other and is_misaligned(rows, pair) { pairs.has(pair) }
+    }
+
+    sequence = cells.known_sequence(row) else continue
+    edit earlier = by_sequence.get_or_insert(sequence, [])
+    pairs.append(earlier.filter(one => rows[one] != row).map(one => Pair { one, other }))
+    earlier.push(other)
+  }
+
+  pairs
+}

@@ -1,7 +1,7 @@
 // Words the commands' answers for a reader.
 import unicode
 import ./alignment { Alignment, Row }
-import ./cells
+import ./cells { Cell }
 import ./differences { Kind }
 import ./numbering { position }
 import ./panel { Pair }
@@ -25,6 +25,14 @@ pub fn summary(alignment: Alignment) -> Text {
 
 fn heading(reference: Row) -> Text { "Reference: {reference.name}, positions {span(reference)}\n" }
 
+fn gap_notice(reference: [Cell], variant: [Cell]) -> Text {
+  claim result.is_empty() == not cells.differ_only_in_gaps(reference, variant)
+
+  sequence = cells.known_sequence(variant) else return ""
+  if variant == reference or cells.known_sequence(reference) != sequence { return "" }
+  "  These cancel out: the two rows differ only in where their gaps are drawn.\n"
+}
+
 fn variant_differences(alignment: Alignment, variant: Row) -> Text {
   reference = alignment.reference()
   changes = differences.find(reference.cells, variant.cells)
@@ -42,12 +50,7 @@ fn variant_differences(alignment: Alignment, variant: Row) -> Text {
     text.add("\n")
   }
 
-  if changes.any(change => change.kind is not :unknown)
-      and cells.letters(variant.cells) == cells.letters(reference.cells) {
-    text.add("  These cancel out: the two rows differ only in where their gaps are drawn.\n")
-  }
-
-  text
+  text + gap_notice(reference.cells, variant.cells)
 }
 
 pub fn all_differences(alignment: Alignment) -> Text {
@@ -80,28 +83,13 @@ fn pair_list(title: Str, pairs: [Pair], rows: [Row]) -> Text {
     + pairs.map(pair => "  {rows[pair.one].name} and {rows[pair.other].name}\n").join("")
 }
 
-// The pairs that the columns tell apart, though they spell the same sequence.
-fn misaligned_pairs(rows: [Row], alike: [Pair]) -> List<Pair> {
-  is_alike = Set.of(alike.map(pair => (pair.one, pair.other)))
-  var by_sequence = Map<Text, List<Size>>(), pairs = List<Pair>()
-  for other, row in rows {
-    edit earlier = by_sequence.get_or_insert(cells.spell(cells.letters(row.cells)), [])
-    for one in earlier {
-      if not is_alike.has((one, other)) { pairs.push(Pair { one, other }) }
-    }
-
-    earlier.push(other)
-  }
-
-  pairs
-}
-
 pub fn picked_positions(alignment: Alignment) -> Text {
   rows = alignment.rows
-  picked = panel.pick(rows.map(row => row.cells), alignment.width())
+  grid = rows.map(row => row.cells)
+  picked = panel.pick(grid, alignment.width())
   var text = "{heading(alignment.reference())}Picked: {picked.columns.size.with_noun("position")}\n"
   if not picked.columns.is_empty() { text.add("\n{panel_table(alignment, picked.columns)}") }
   text.add(pair_list("No position tells these apart:", picked.alike, rows))
-  misaligned = misaligned_pairs(rows, picked.alike)
+  misaligned = panel.misaligned_pairs(grid)
   text + pair_list("These differ only in where their gaps are drawn:", misaligned, rows)
 }
