@@ -28,6 +28,15 @@ fn pairing(reference: Cell, variant: Cell) -> Pairing {
   }
 }
 
+// Whether the run goes on in the first column from `from` that isn't a gap in both rows.
+spec fn carries_on(run: Pairing, reference: [Cell], variant: [Cell], from: Int) -> Bool {
+  decreases reference.size - from
+
+  if not (0 <= from < reference.size == variant.size) { return false }
+  here = pairing(reference[from], variant[from])
+  here == run or (here is :empty and carries_on(run, reference, variant, from + 1))
+}
+
 // Where the change that starts at `first` ends. Columns that only other rows use don't split it.
 fn change_end(reference: [Cell], variant: [Cell], first: Size) -> Size {
   require first < reference.size == variant.size
@@ -38,10 +47,19 @@ fn change_end(reference: [Cell], variant: [Cell], first: Size) -> Size {
     here is :empty or here == pairing(reference[first], variant[first])
   }
 
+  claim pairing(reference[result - 1], variant[result - 1])
+    == pairing(reference[first], variant[first])
+  claim if pairing(reference[first], variant[first]) is not :substituted {
+    not carries_on(pairing(reference[first], variant[first]), reference, variant, result)
+  }
+
   run = pairing(reference[first], variant[first])
   var end = first + 1
   if run is :substituted { return end }
   for column in first + 1..reference.size {
+    invariant carries_on(run, reference, variant, end)
+      == carries_on(run, reference, variant, column)
+
     here = pairing(reference[column], variant[column])
     if here == run { end = column + 1 } else if here is not :empty { break }
   }
@@ -89,6 +107,29 @@ spec fn fits_its_kind(change: Change) -> Bool {
   }
 }
 
+// Whether a change begins and ends at a letter, and has letters of the same rows all the way along.
+spec fn is_of_one_piece(change: Change, reference: [Cell], variant: [Cell]) -> Bool {
+  first = change.first_column
+  end = change.end_column
+  first < end <= reference.size == variant.size
+    and (reference[first] != :gap or variant[first] != :gap)
+    and (reference[end - 1] != :gap or variant[end - 1] != :gap)
+    and every column in first..end {
+      (reference[column] == :gap and variant[column] == :gap)
+        or ((reference[column] == :gap) == change.removed.is_empty()
+          and (variant[column] == :gap) == change.added.is_empty())
+    }
+}
+
+// Whether two changes are really one insertion, one deletion or one stretch of unknown letters.
+spec fn should_be_joined(change: Change, next: Change) -> Bool {
+  next.before == change.before + change.removed.size
+    and next.removed.is_empty() == change.removed.is_empty()
+    and next.added.is_empty() == change.added.is_empty()
+    and next.kind != :substitution
+    and change.kind != :substitution
+}
+
 // Whether each of these columns is a match, is a gap in both rows, or is part of a change.
 spec fn accounts_for(changes: [Change], reference: [Cell], variant: [Cell], end: Int) -> Bool {
   every column in 0..end {
@@ -96,6 +137,32 @@ spec fn accounts_for(changes: [Change], reference: [Cell], variant: [Cell], end:
       or (reference[column] == :gap and variant[column] == :gap)
       or any change in changes { change.first_column <= column < change.end_column }
   }
+}
+
+// What the columns of a change hold.
+spec fn run_of(change: Change) -> Pairing {
+  if change.removed.is_empty() { return :inserted }
+  if change.added.is_empty() { return :deleted }
+  if change.kind == :substitution { :substituted } else { :unreadable }
+}
+
+// The change that starts in the column `first`, after `before` of the reference's letters.
+fn change_at(reference: [Cell], variant: [Cell], first: Size, before: Size) -> Change {
+  require first < reference.size == variant.size
+  proved require pairing(reference[first], variant[first]) is not :matched | :empty
+  proved require before == without_gaps(reference[..first]).size
+  claim result.first_column == first and describes(result, reference, variant)
+  claim fits_its_kind(result) and is_of_one_piece(result, reference, variant)
+  claim run_of(result) == pairing(reference[first], variant[first])
+  claim if result.kind != :substitution {
+    not carries_on(run_of(result), reference, variant, result.end_column)
+  }
+
+  end = change_end(reference, variant, first)
+  removed = letters(reference[first..end])
+  added = letters(variant[first..end])
+  kind = kind_of(pairing(reference[first], variant[first]), removed, added)
+  Change { first_column: first, end_column: end, before, removed, added, kind }
 }
 
 // Returns the changes from left to right.
@@ -107,6 +174,8 @@ pub fn find(reference: [Cell], variant: [Cell]) -> List<Change> {
   }
 
   claim accounts_for(result, reference, variant, reference.size)
+  claim every change in result { is_of_one_piece(change, reference, variant) }
+  claim every index in 1..result.size { not should_be_joined(result[index - 1], result[index]) }
 
   var changes = List<Change>(), column: Size = 0, before: Size = 0
   while column < reference.size {
@@ -115,20 +184,27 @@ pub fn find(reference: [Cell], variant: [Cell]) -> List<Change> {
     invariant every change in changes { describes(change, reference, variant) }
     invariant every change in changes { fits_its_kind(change) }
     invariant accounts_for(changes, reference, variant, column)
+    invariant every change in changes { is_of_one_piece(change, reference, variant) }
+    invariant every index in 1..changes.size {
+      not should_be_joined(changes[index - 1], changes[index])
+    }
+
+    invariant if changes.last() is some(last) { last.before + last.removed.size <= before }
+    invariant if changes.last() is some(last)
+        and last.before + last.removed.size == before
+        and last.kind != :substitution {
+      not carries_on(run_of(last), reference, variant, column)
+    }
 
     run = pairing(reference[column], variant[column])
     if run is :matched | :empty {
       if run is :matched { before += 1 }
       column += 1
     } else {
-      end = change_end(reference, variant, column)
-      removed = letters(reference[column..end])
-      added = letters(variant[column..end])
-      kind = kind_of(run, removed, added)
-      count = removed.size
-      changes.push(Change { first_column: column, end_column: end, before, removed, added, kind })
-      before += count
-      column = end
+      change = change_at(reference, variant, column, before)
+      before += change.removed.size
+      column = change.end_column
+      changes.push(change)
     }
   }
 

@@ -22,6 +22,16 @@ test "columns that only other rows use don't split a difference" {
   expect listed("A---T", "AC-GT") == ["insertion 1_2insCG"]
 }
 
+test "a run is listed once, however its known and unknown letters alternate" {
+  expect listed("ANC-NG", "------") == ["deletion 1_5delANCNG"]
+  expect listed("------", "NA-NCN") == ["insertion -1_1insNANCN"]
+  expect listed("N-AN", "A-NN") == ["unknown 1_3?"]
+}
+
+test "an insertion between two deletions keeps them apart" {
+  expect listed("A-C", "-G-") == ["deletion 1delA", "insertion 1_2insG", "deletion 2delC"]
+}
+
 test "differences at the ends, and before position 1" {
   expect listed("-AC-", "GACT") == ["insertion -1_1insG", "insertion 2_3insT"]
   expect listed("TACG", "C--G", -2) == ["substitution -2T>C", "deletion -1_1delAC"]
