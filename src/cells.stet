@@ -86,7 +86,11 @@ pub fn known_sequence(row: [Cell]) -> List<Cell>? {
   if row.any(cell => cell.is_unknown) { none } else { letters(row) }
 }
 
+pub spec fn spelling(cells: [Cell]) -> [u8] { cells.map(cell => u8(Int(cell.symbol))) }
+
 pub fn spell(cells: [Cell]) -> Text {
+  claim result.bytes == spelling(cells)
+
   var text = ""
   for cell in cells { text.push_char(cell.symbol) }
   text

@@ -1,5 +1,5 @@
 // Finds and names the differences between the reference and a variant.
-import ./cells { Cell, is_match, letters, tells_apart, without_gaps }
+import ./cells { Cell, is_match, letters, spelling, tells_apart, without_gaps }
 import ./numbering { Start, position }
 
 // What one column holds. An unreadable one has two letters, of which at least one is unknown.
@@ -121,6 +121,12 @@ spec fn is_of_one_piece(change: Change, reference: [Cell], variant: [Cell]) -> B
     }
 }
 
+pub spec fn is_found_in(change: Change, reference: [Cell], variant: [Cell]) -> Bool {
+  describes(change, reference, variant)
+    and fits_its_kind(change)
+    and is_of_one_piece(change, reference, variant)
+}
+
 // Whether two changes are really one insertion, one deletion or one stretch of unknown letters.
 spec fn should_be_joined(change: Change, next: Change) -> Bool {
   next.before == change.before + change.removed.size
@@ -151,8 +157,7 @@ fn change_at(reference: [Cell], variant: [Cell], first: Size, before: Size) -> C
   require first < reference.size == variant.size
   proved require pairing(reference[first], variant[first]) is not :matched | :empty
   proved require before == without_gaps(reference[..first]).size
-  claim result.first_column == first and describes(result, reference, variant)
-  claim fits_its_kind(result) and is_of_one_piece(result, reference, variant)
+  claim result.first_column == first and is_found_in(result, reference, variant)
   claim run_of(result) == pairing(reference[first], variant[first])
   claim if result.kind != :substitution {
     not carries_on(run_of(result), reference, variant, result.end_column)
@@ -169,22 +174,16 @@ fn change_at(reference: [Cell], variant: [Cell], first: Size, before: Size) -> C
 pub fn find(reference: [Cell], variant: [Cell]) -> List<Change> {
   require reference.size == variant.size
   claim patched(without_gaps(reference), result) == without_gaps(variant)
-  claim every change in result {
-    describes(change, reference, variant) and fits_its_kind(change)
-  }
-
+  claim every change in result { is_found_in(change, reference, variant) }
   claim accounts_for(result, reference, variant, reference.size)
-  claim every change in result { is_of_one_piece(change, reference, variant) }
   claim every index in 1..result.size { not should_be_joined(result[index - 1], result[index]) }
 
   var changes = List<Change>(), column: Size = 0, before: Size = 0
   while column < reference.size {
     invariant column <= reference.size and before == without_gaps(reference[..column]).size
     invariant patched(without_gaps(reference[..column]), changes) == without_gaps(variant[..column])
-    invariant every change in changes { describes(change, reference, variant) }
-    invariant every change in changes { fits_its_kind(change) }
+    invariant every change in changes { is_found_in(change, reference, variant) }
     invariant accounts_for(changes, reference, variant, column)
-    invariant every change in changes { is_of_one_piece(change, reference, variant) }
     invariant every index in 1..changes.size {
       not should_be_joined(changes[index - 1], changes[index])
     }
@@ -225,8 +224,38 @@ pub fn match_count(reference: [Cell], variant: [Cell]) -> Size {
   count
 }
 
+// The name of the change in the columns `first..end`, going only by what the two rows hold.
+pub spec fn true_name(
+  start: Int,
+  reference: [Cell],
+  variant: [Cell],
+  first: Int,
+  end: Int,
+) -> [u8] {
+  if not (0 <= first < end <= reference.size == variant.size) { return [] }
+  removed = without_gaps(reference[first..end])
+  added = without_gaps(variant[first..end])
+  from = signed_decimal(numbering.following_position(start, reference[..first]))
+  to = signed_decimal(numbering.last_position(start, reference[..end]))
+
+  // An insertion is named by the letters on either side of it.
+  if removed.is_empty() { return to + "_" + from + "ins" + spelling(added) }
+  place = if removed.size == 1 { from } else { from + "_" + to }
+  if added.is_empty() { return place + "del" + spelling(removed) }
+  if not tells_apart(reference[first], variant[first]) { return place + "?" }
+  place + spelling(removed) + ">" + spelling(added)
+}
+
 // Names a change in the style of HGVS, in a reference whose first letter is at `start`.
 pub fn Change.name(self, start: Start) -> Text {
+  claim every reference: List<Cell>, variant: List<Cell> {
+    if is_found_in(self, reference, variant) {
+      result.bytes == true_name(start, reference, variant, @first_column, @end_column)
+    }
+  } by {
+    columns_give_the_numbers(self, reference, variant)
+  }
+
   first = position(start, @before + 1)
   if @removed.is_empty() {
     return "{position(start, @before)}_{first}ins{cells.spell(@added)}"
@@ -237,4 +266,19 @@ pub fn Change.name(self, start: Start) -> Text {
   if @added.is_empty() { return "{place}del{cells.spell(@removed)}" }
   if @kind is :unknown { return "{place}?" }
   "{place}{cells.spell(@removed)}>{cells.spell(@added)}"
+}
+
+proof fn columns_give_the_numbers(change: Change, reference: [Cell], variant: [Cell]) {
+  require is_found_in(change, reference, variant)
+
+  spec first = change.first_column
+  spec end = change.end_column
+
+  claim without_gaps(reference[..end]).size == change.before + change.removed.size
+  claim not change.removed.is_empty() or not change.added.is_empty()
+  claim if not change.removed.is_empty() and not change.added.is_empty() {
+    (change.kind == :unknown) == not tells_apart(reference[first], variant[first])
+  }
+
+  prove reference[..end] == reference[..first] + reference[first..end]
 }

@@ -45,30 +45,74 @@ test "an unknown letter is neither a match nor a difference" {
   expect match_count(cells_of("AN-CNT"), cells_of("AN-GAT")) == 2
 }
 
-// Carries out a name as a reader would, on a sequence whose first letter is at position 1.
-fn follow(name: Str, sequence: Str) -> Text {
-  end = name.find_in(ascii_set("diACGT")) else panic("no letters in {name}")
+// How many letters come before this position, in a sequence whose first letter is at `start`.
+fn index_of(number: Str, start: Start) -> Int {
+  value = number.to_int() else panic("{number} isn't a position")
+  expect value != 0
+  if start < 0 < value { return value - start - 1 }
+  if value < 0 < start { value - start + 1 } else { value - start }
+}
+
+// Carries out a name as a reader would. Letters that it calls unknown become underscores.
+fn follow(name: Str, sequence: Str, start: Start) -> Text {
+  end = name.skip(0, ascii_set("0123456789-_"))
   (from, to) = name[..end].cut('_')
-  first = from.to_int() else panic("no position in {name}")
-  last = (to else from).to_int() else panic("no position in {name}")
+  expect to != from
+  first = index_of(from, start)
+  last = index_of(to else from, start)
   if name[end..].strip_prefix("ins") is some(added) {
-    expect first == (if last == 1 { -1 } else { last - 1 })
-    return "{sequence[..last - 1]}{added}{sequence[last - 1..]}"
+    expect first == last - 1
+    return "{sequence[..last]}{added}{sequence[last..]}"
+  }
+
+  if name[end..] == "?" {
+    return "{sequence[..first]}{"_".repeat(last + 1 - first)}{sequence[last + 1..]}"
   }
 
   (removed, added) = name[end..].trim_prefix("del").cut('>')
-  expect sequence[first - 1..last] == removed
-  "{sequence[..first - 1]}{added else ""}{sequence[last..]}"
+  expect sequence[first..last + 1] == removed
+  "{sequence[..first]}{added else ""}{sequence[last + 1..]}"
+}
+
+fn follow_all(reference: [Cell], variant: [Cell], start: Start) -> Text {
+  var sequence = cells.spell(reference).replace("-", "")
+  for change in find(reference, variant).reversed() {
+    sequence = follow(change.name(start), sequence, start)
+  }
+
+  sequence
 }
 
 type KnownCell = Cell where not it.is_unknown
 
 test "following the names turns the reference into the variant" (
   columns: List<(KnownCell, KnownCell)>,
+  start: Start,
 ) {
   reference: List<Cell> = columns.map(column => column.0)
   variant: List<Cell> = columns.map(column => column.1)
-  var sequence = cells.spell(reference).replace("-", "")
-  for change in find(reference, variant).reversed() { sequence = follow(change.name(1), sequence) }
-  expect sequence == cells.spell(variant).replace("-", "")
+  expect follow_all(reference, variant, each(1, start)) == cells.spell(variant).replace("-", "")
+}
+
+test "the names lose only the letters of columns that can't be compared" {
+  symbols = ["A", "C", "N", "-"]
+  pairs = symbols.flat_map(top => symbols.map(below => (top, below)))
+  start: Start = each(-4, -2, -1, 1, 2, 1_000_000_000_000_000_000)
+  for first in pairs {
+    for second in pairs {
+      for third in pairs {
+        columns = [first, second, third]
+        reference = cells_of(columns.map(column => column.0).join(""))
+        variant = cells_of(columns.map(column => column.1).join(""))
+        expected = columns.map(((top, below)) => match (top, below) {
+          (_, "-") => ""
+          ("-", _) => below
+          ("N", _) | (_, "N") => "_"
+          else => below
+        })
+
+        expect follow_all(reference, variant, start) == expected.join("")
+      }
+    }
+  }
 }

@@ -2,7 +2,7 @@
 import unicode
 import ./alignment { Alignment, Row }
 import ./cells { Cell }
-import ./differences { Kind }
+import ./differences { Change, Kind }
 import ./numbering { position }
 import ./panel { Pair }
 
@@ -33,6 +33,27 @@ fn gap_notice(reference: [Cell], variant: [Cell]) -> Text {
   "  These cancel out: the two rows differ only in where their gaps are drawn.\n"
 }
 
+fn kind_text(change: Change) -> Text { "  {change.kind.name.pad_end(12)}  " }
+
+fn regions_text(alignment: Alignment, change: Change) -> Text {
+  labels = alignment.labels(change.first_column, change.end_column)
+  if labels.is_empty() { "" } else { "  in {labels.join(", ")}" }
+}
+
+fn difference_line(alignment: Alignment, change: Change) -> Text {
+  spec top = alignment.rows[0]
+  claim every variant: List<Cell> {
+    if differences.is_found_in(change, top.cells, variant) {
+      name =
+        differences.true_name(top.start, top.cells, variant, change.first_column, change.end_column)
+      result.bytes == kind_text(change).bytes + name + regions_text(alignment, change).bytes + "\n"
+    }
+  }
+
+  name = change.name(alignment.reference().start)
+  "{kind_text(change)}{name}{regions_text(alignment, change)}\n"
+}
+
 fn variant_differences(alignment: Alignment, variant: Row) -> Text {
   reference = alignment.reference()
   changes = differences.find(reference.cells, variant.cells)
@@ -43,13 +64,7 @@ fn variant_differences(alignment: Alignment, variant: Row) -> Text {
   totals.push(matches.with_noun("match", "matches"))
 
   var text = "{variant.name}: {totals.join(", ")}\n"
-  for change in changes {
-    text.add("  {change.kind.name.pad_end(12)}  {change.name(reference.start)}")
-    labels = alignment.labels(change.first_column, change.end_column)
-    if not labels.is_empty() { text.add("  in {labels.join(", ")}") }
-    text.add("\n")
-  }
-
+  for change in changes { text.add(difference_line(alignment, change)) }
   text + gap_notice(reference.cells, variant.cells)
 }
 
@@ -59,12 +74,23 @@ pub fn all_differences(alignment: Alignment) -> Text {
   text
 }
 
-// What each row has in each of the columns.
-fn panel_table(alignment: Alignment, columns: [Size]) -> Text {
+fn column_headings(alignment: Alignment, columns: [Size]) -> List<Text> {
+  require every column in columns { column < alignment.width() }
+  spec top = alignment.rows[0]
+  claim result.size == columns.size
+  claim every index, column in columns {
+    result[index].bytes == numbering.last_column_name(top.start, top.cells[..column + 1])
+  }
+
   reference = alignment.reference()
   names = numbering.column_names(reference.start, reference.cells)
+  columns.map(column => names[column])
+}
+
+// What each row has in each of the columns.
+fn panel_table(alignment: Alignment, columns: [Size]) -> Text {
   var lines: List<List<Text>> = [["position"]]
-  lines[0].append(columns.map(column => names[column]))
+  lines[0].append(column_headings(alignment, columns))
 
   var regions: List<Text> = ["region"]
   regions.append(columns.map(column => alignment.labels(column, column + 1).join(", ")))
