@@ -30,8 +30,10 @@ SPEC.md gives no file format, so README.md defines one. These choices most need 
 - A file has to be UTF-8, with no control characters. A tab moves to the next multiple of 8.
 - Only the first mistake that's found in a file is reported, and nothing is printed before it.
 - A row's first position is at most 10^18 from zero.
+- The count before a row's first letter is believed. If that's the wrong one, the line that's named
+  is a later count or a ruler that disagrees with it.
 - A line of only gaps may have its row's latest position on either side, or 0 if the row hasn't
-  begun. `draw` prints no counts on such a line.
+  begun, or its next position on the left. `draw` prints no counts on such a line.
 - A square bracket may stand on the space just outside its region's end.
 - Regions may overlap, unless they have the same label.
 - Substitutions side by side are listed one by one. Columns where both rows have a gap don't split

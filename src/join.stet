@@ -2,7 +2,7 @@
 import ./alignment { Alignment, Row }
 import ./blocks { Block, InvalidFile, Mark, RowLine }
 import ./brackets
-import ./cells { Cell }
+import ./cells { Cell, without_gaps }
 import ./numbering { Start, position }
 import ./rulers
 
@@ -63,8 +63,52 @@ pub fn fill_dots(marks: [Mark], top: [Cell]) -> List<Cell> {
 // One row's part of one block.
 type Piece { line: read RowLine, cells: List<Cell> }
 
+spec fn joined(pieces: [Piece]) -> [Cell] { pieces.flat_map(piece => piece.cells) }
+
+spec fn has_letter(row: [Cell]) -> Bool {
+  any cell in row { cell != :gap }
+}
+
+// Where a row starts, if the count on the left of its first letter is believed.
+spec fn printed_start(pieces: [Piece]) -> Int {
+  index = pieces.find_where(piece => has_letter(piece.cells)) else return 1
+  pieces[index].line.left_count else 1
+}
+
+// Whether the counts on a line are right, if it holds `own` and its row's earlier lines `earlier`.
+spec fn has_right_counts(line: RowLine, start: Int, earlier: [Cell], own: [Cell]) -> Bool {
+  next = numbering.following_position(start, earlier)
+  last = numbering.last_position(start, earlier + own)
+  is_blank = without_gaps(own).is_empty()
+  is_before_row = without_gaps(earlier + own).is_empty()
+  (line.left_count is not some(left)
+      or left == next
+      or (is_blank and left == last)
+      or (is_before_row and left == 0))
+    and (line.right_count is not some(right) or right == last or (is_before_row and right == 0))
+}
+
+// Whether a row's piece at this index has a count that's wrong, or that no row can start at.
+spec fn is_at_fault(pieces: [Piece], index: Int) -> Bool {
+  if not (0 <= index < pieces.size) { return false }
+  start = printed_start(pieces)
+  if not numbering.is_start(start) {
+    return pieces.find_where(piece => has_letter(piece.cells)) == index
+  }
+
+  not has_right_counts(pieces[index].line, start, joined(pieces[..index]), pieces[index].cells)
+}
+
 // The count on the left of a row's first letter says where its numbering starts.
 fn find_start(pieces: [Piece]) -> Start {
+  claim succeeds == numbering.is_start(printed_start(pieces))
+  claim if succeeds { result == printed_start(pieces) }
+  claim if fails InvalidFile(refused) {
+    any index, piece in pieces {
+      is_at_fault(pieces, index) and piece.line.line_number == refused.line_number
+    }
+  }
+
   first = pieces.first_where(piece => piece.cells.any(cell => cell.is_letter())) else return 1
   count = first.line.left_count else return 1
   Start.of(count) else fail refusal(first.line, "a row can't start at position {count}")
@@ -72,6 +116,14 @@ fn find_start(pieces: [Piece]) -> Start {
 
 // Checks the counts on a line that has `added` letters, and comes after `before` of its row's.
 fn check_counts(line: RowLine, start: Start, before: Size, added: Size) {
+  claim every earlier: List<Cell>, own: List<Cell> {
+    if before == without_gaps(earlier).size and added == without_gaps(own).size {
+      succeeds == has_right_counts(line, start, earlier, own)
+    }
+  }
+
+  claim if fails InvalidFile(refused) { refused.line_number == line.line_number }
+
   first = position(start, before + 1)
   last = position(start, before + added)
 
@@ -90,10 +142,26 @@ fn check_counts(line: RowLine, start: Start, before: Size, added: Size) {
 }
 
 fn join_row(name: Str, pieces: [Piece]) -> Row {
+  claim succeeds == every index in 0..pieces.size { not is_at_fault(pieces, index) }
+  claim if succeeds {
+    result.name == name and result.start == printed_start(pieces) and result.cells == joined(pieces)
+  }
+
+  claim if fails InvalidFile(refused) {
+    any index, piece in pieces {
+      is_at_fault(pieces, index) and piece.line.line_number == refused.line_number
+    }
+  }
+
   var row = Row { name, start: find_start(pieces), cells: [] }, before: Size = 0
-  for piece in pieces {
+  for index, piece in pieces {
+    invariant row.name == name and row.start == printed_start(pieces)
+    invariant row.cells == joined(pieces[..index]) and before == without_gaps(row.cells).size
+    invariant every done in 0..index { not is_at_fault(pieces, done) }
+
     added = cells.letter_count(piece.cells)
     check_counts(piece.line, row.start, before, added)
+    prove has_right_counts(piece.line, row.start, row.cells, piece.cells)
     row.cells.extend(piece.cells)
     before += added
   }

@@ -6,6 +6,8 @@ pub type Start = Int where it != 0 and -max_start <= it <= max_start
 
 const max_start = 1_000_000_000_000_000_000
 
+pub spec fn is_start(number: Int) -> Bool { number != 0 and number.abs() <= 10.power(18) }
+
 spec fn next_position(position: Int) -> Int {
   if position == -1 { 1 } else { position + 1 }
 }
