@@ -31,6 +31,12 @@ const tab_stop = 8
 
 pub fn Block.width(self) -> Size { @rows[0].marks.size }
 
+pub spec fn total_width(blocks: [Block]) -> Int {
+  claim result >= 0
+
+  blocks.sum(block => block.rows[0].marks.size)
+}
+
 // The block's column that's printed at this offset, if any.
 pub fn Block.column_at(self, offset: Int) -> Size? {
   column = @offsets.partition_point(each => each < offset)

@@ -1,15 +1,40 @@
 // Joins a file's blocks into whole rows, and checks the counts that are printed beside them.
 import ./alignment { Alignment, Row }
-import ./blocks { Block, InvalidFile, Mark, RowLine }
+import ./blocks { Block, InvalidFile, Mark, RowLine, total_width }
 import ./brackets
 import ./cells { Cell, without_gaps }
 import ./numbering { Start, position }
 import ./rulers
 
+part proofs/join
+
 // Puts a block's lines in the order of `names`, which are the first block's.
 fn lines_in_order(block: Block, names: Set<Text>) -> List<read RowLine> {
+  from block
+  claim if succeeds { result.size == names.size and result[0] == block.rows[0] }
+
+  claim if succeeds {
+    every index, line in result {
+      line.name == names.keys()[index] and block.rows.has(line) and line.marks.size == block.width()
+    }
+  }
+
+  claim if succeeds {
+    every line in block.rows {
+      any found in result { found == line }
+    }
+  }
+
   var by_name = Map<Text, read RowLine>()
-  for line in block.rows {
+  for index, line in block.rows {
+    invariant every name, found in by_name {
+      found.name == name and block.rows.has(found) and found.marks.size == block.width()
+    }
+
+    invariant every done in block.rows[..index] {
+      names.has(done.name) and by_name.get(done.name) is some(found) and found == done
+    }
+
     if not names.has(line.name) { fail refusal(line, "{line.name} isn't in the first block") }
     if by_name.has(line.name) {
       fail refusal(line, "{line.name} is in this block twice, and blocks need a blank line between")
@@ -38,6 +63,11 @@ fn refusal(line: RowLine, reason: Str) -> InvalidFile {
 }
 
 fn top_cells(top: RowLine) -> List<Cell> {
+  claim if succeeds {
+    result.size == top.marks.size
+      and every column, cell in result { top.marks[column] == :cell(cell) }
+  }
+
   top.marks.map(mark => match mark {
     :cell(cell) => cell
     :dot => fail refusal(top, "the top row can't have a dot, since nothing is above it")
@@ -99,15 +129,18 @@ spec fn is_at_fault(pieces: [Piece], index: Int) -> Bool {
   not has_right_counts(pieces[index].line, start, joined(pieces[..index]), pieces[index].cells)
 }
 
+// Whether a refusal names one of the row's lines that's at fault.
+spec fn blames(refused: InvalidFile, pieces: [Piece]) -> Bool {
+  any index, piece in pieces {
+    is_at_fault(pieces, index) and piece.line.line_number == refused.line_number
+  }
+}
+
 // The count on the left of a row's first letter says where its numbering starts.
 fn find_start(pieces: [Piece]) -> Start {
   claim succeeds == numbering.is_start(printed_start(pieces))
   claim if succeeds { result == printed_start(pieces) }
-  claim if fails InvalidFile(refused) {
-    any index, piece in pieces {
-      is_at_fault(pieces, index) and piece.line.line_number == refused.line_number
-    }
-  }
+  claim if fails InvalidFile(refused) { blames(refused, pieces) }
 
   first = pieces.first_where(piece => piece.cells.any(cell => cell.is_letter())) else return 1
   count = first.line.left_count else return 1
@@ -147,11 +180,7 @@ fn join_row(name: Str, pieces: [Piece]) -> Row {
     result.name == name and result.start == printed_start(pieces) and result.cells == joined(pieces)
   }
 
-  claim if fails InvalidFile(refused) {
-    any index, piece in pieces {
-      is_at_fault(pieces, index) and piece.line.line_number == refused.line_number
-    }
-  }
+  claim if fails InvalidFile(refused) { blames(refused, pieces) }
 
   var row = Row { name, start: find_start(pieces), cells: [] }, before: Size = 0
   for index, piece in pieces {
@@ -169,21 +198,155 @@ fn join_row(name: Str, pieces: [Piece]) -> Row {
   row
 }
 
-fn join_rows(blocks: [Block]) -> List<Row> {
-  names = Set.of(blocks[0].rows.map(line => line.name))
-  var pieces = List.filled_by(names.size, _ => List<Piece>())
-  for block in blocks {
-    lines = lines_in_order(block, names)
-    top = top_cells(lines[0])
-    for index, line in lines {
-      pieces[index].push(Piece { line, cells: fill_dots(line.marks, top) })
+// Whether these are the cells that a line's marks stand for, under the block's top line.
+spec fn spells_out(cells: [Cell], line: RowLine, block: Block) -> Bool {
+  top = block.rows[0].marks
+  cells.size == line.marks.size == top.size and every column, mark in line.marks {
+    (if mark is :dot { top[column] } else { mark }) == :cell(cells[column])
+  }
+}
+
+// Whether a row has one piece from each of these blocks, and all under this name.
+spec fn is_row_of(pieces: [Piece], name: [u8], blocks: [Block]) -> Bool {
+  pieces.size == blocks.size and every index, piece in pieces {
+    piece.line.name.bytes == name
+      and blocks[index].rows.has(piece.line)
+      and spells_out(piece.cells, piece.line, blocks[index])
+  }
+}
+
+// One block's pieces, in the order of `names`.
+fn block_pieces(block: Block, names: Set<Text>) -> List<Piece> {
+  from block
+  claim if succeeds {
+    result.size == names.size and result[0].line == block.rows[0]
+  }
+
+  claim if succeeds {
+    every index, piece in result {
+      piece.line.name == names.keys()[index]
+        and block.rows.has(piece.line)
+        and spells_out(piece.cells, piece.line, block)
     }
   }
 
-  pieces.map(row => join_row(row[0].line.name, row))
+  claim if succeeds {
+    every line in block.rows {
+      any piece in result { piece.line == line }
+    }
+  }
+
+  lines = lines_in_order(block, names)
+  top = top_cells(lines[0])
+  lines.map(line => Piece { line, cells: fill_dots(line.marks, top) })
+}
+
+// Sorts the blocks' lines into rows, and fills in their dots.
+fn gather(blocks: [Block]) -> List<List<Piece>> {
+  require not blocks.is_empty()
+  claim if succeeds { is_gathered(result, blocks) }
+
+  names = Set.of(blocks[0].rows.map(line => line.name))
+  var rows = List.filled_by(names.size, _ => List<Piece>())
+  for done, block in blocks {
+    invariant rows.size == names.size > 0
+    invariant every index, pieces in rows { is_row_of(pieces, names.keys()[index], blocks[..done]) }
+    invariant every at in 0..done { rows[0][at].line == blocks[at].rows[0] }
+    invariant every at in 0..done {
+      every line in blocks[at].rows {
+        any pieces in rows { pieces[at].line == line }
+      }
+    }
+
+    spec earlier = rows
+    added = block_pieces(block, names)
+    spec all_added = added
+    for index, piece in take added {
+      invariant rows.size == earlier.size
+      invariant every row in 0..rows.size {
+        rows[row] == if row < index { earlier[row] + [all_added[row]] } else { earlier[row] }
+      }
+
+      rows[index].push(piece)
+    }
+  }
+
+  rows
+}
+
+// Whether every line of the blocks is in a row, with the top lines in the first.
+spec fn is_gathered(rows: [List<Piece>], blocks: [Block]) -> Bool {
+  rows.size > 0
+    and blocks.size > 0
+    and (every pieces in rows {
+      pieces.size == blocks.size and is_row_of(pieces, pieces[0].line.name, blocks)
+    })
+    and (every one in 0..rows.size {
+      every other in 0..one { rows[one][0].line.name != rows[other][0].line.name }
+    })
+    and every at, block in blocks {
+      rows[0][at].line == block.rows[0] and every line in block.rows {
+        any pieces in rows { pieces[at].line == line }
+      }
+    }
+}
+
+// Whether a line shows this row's name, cells and counts, from the column `first` on.
+spec fn shows(line: RowLine, block: Block, row: Row, first: Int) -> Bool {
+  end = first + line.marks.size
+  line.name == row.name
+    and 0 <= first
+    and end <= row.cells.size
+    and spells_out(row.cells[first..end], line, block)
+    and has_right_counts(line, row.start, row.cells[..first], row.cells[first..end])
+}
+
+// Whether the rows are just what the blocks show, and every count is right.
+spec fn agree(blocks: [Block], rows: [Row]) -> Bool {
+  rows.size > 0
+    and (every row in rows { row.cells.size == total_width(blocks) })
+    and (every one in 0..rows.size {
+      every other in 0..one { rows[one].name != rows[other].name }
+    })
+    and every at, block in blocks {
+      first = total_width(blocks[..at])
+      shows(block.rows[0], block, rows[0], first)
+        and (every line in block.rows {
+          any row in rows { shows(line, block, row, first) }
+        })
+        and every row in rows {
+          any line in block.rows { shows(line, block, row, first) }
+        }
+    }
+}
+
+// Whether a row is these pieces end to end, and none of them is at fault.
+spec fn is_joined(row: Row, pieces: [Piece]) -> Bool {
+  pieces.size > 0
+    and row.name == pieces[0].line.name
+    and row.start == printed_start(pieces)
+    and row.cells == joined(pieces)
+    and every index in 0..pieces.size { not is_at_fault(pieces, index) }
+}
+
+fn join_rows(blocks: [Block]) -> List<Row> {
+  require not blocks.is_empty()
+  claim if succeeds { agree(blocks, result) }
+
+  // If the blocks fit together, only a wrong count is refused, and at its own line.
+  claim if gather(blocks) returns gathered and fails InvalidFile(refused) {
+    any pieces in gathered { blames(refused, pieces) }
+  }
+
+  gathered = gather(blocks)
+  rows = gathered.map(pieces => join_row(pieces[0].line.name, pieces))
+  proof joined_rows_agree(rows, gathered, blocks)
+  rows
 }
 
 pub fn read_alignment(file: [u8]) -> Alignment {
+  claim if succeeds and blocks.read_page(file) returns page { agree(page.blocks, result.rows) }
+
   page = blocks.read_page(file)
   rows = join_rows(page.blocks)
   positions = numbering.positions(rows[0].start, rows[0].cells)
