@@ -111,9 +111,7 @@ fn read_parts(line: GuideLine, block: Block, first_column: Size) -> List<Part> {
 type Opening { line_number: Int, first: Size }
 
 // Collects a file's regions, one block at a time.
-pub type Collector { open: Map<Text, Opening> = Map(), closed: List<(Region, Int)> = [] }
-
-pub fn Collector.new() -> Collector { Collector {} }
+type Collector { open: Map<Text, Opening> = Map(), closed: List<(Region, Int)> = [] }
 
 fn overlap(line_number: Int, label: Str) -> InvalidFile {
   refusal(line_number, "two regions named \"{label}\" overlap")
@@ -140,7 +138,8 @@ fn Collector.add_part(edit self, part: Part) {
 }
 
 // `first_column` is how many columns the earlier blocks have.
-pub fn Collector.add_block(edit self, lines: [GuideLine], block: Block, first_column: Size) {
+fn Collector.add_block(edit self, block: Block, first_column: Size) {
+  lines = block.guides.filter(line => has_brackets(line))
   parts = lines.flat_map(line => read_parts(line, block, first_column))
 
   // Earlier blocks' regions go first, so that the order of a block's lines doesn't matter.
@@ -154,7 +153,7 @@ pub fn Collector.add_block(edit self, lines: [GuideLine], block: Block, first_co
 }
 
 // Returns the regions from left to right.
-pub fn Collector.finish(self) -> List<Region> {
+fn Collector.finish(self) -> List<Region> {
   for label, opening in @open {
     fail refusal(opening.line_number, "\"{label}\" is never closed")
   }
@@ -173,4 +172,14 @@ pub fn Collector.finish(self) -> List<Region> {
   }
 
   regions
+}
+
+pub fn read_regions(blocks: [Block]) -> List<Region> {
+  var collector = Collector {}, first_column: Size = 0
+  for block in blocks {
+    collector.add_block(block, first_column)
+    first_column += block.width()
+  }
+
+  collector.finish()
 }

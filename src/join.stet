@@ -345,18 +345,12 @@ fn join_rows(blocks: [Block]) -> List<Row> {
 }
 
 pub fn read_alignment(file: [u8]) -> Alignment {
-  claim if succeeds and blocks.read_page(file) returns page { agree(page.blocks, result.rows) }
+  claim if succeeds and blocks.read_page(file) returns page {
+    agree(page.blocks, result.rows) and rulers.are_right(page.blocks, result.rows[0])
+  }
 
   page = blocks.read_page(file)
   rows = join_rows(page.blocks)
-  positions = numbering.positions(rows[0].start, rows[0].cells)
-  var regions = brackets.Collector(), first_column: Size = 0
-  for block in page.blocks {
-    ruler_lines = block.guides.filter(line => not brackets.has_brackets(line))
-    rulers.check(ruler_lines, block, positions[first_column..first_column + block.width()])
-    regions.add_block(block.guides.filter(line => brackets.has_brackets(line)), block, first_column)
-    first_column += block.width()
-  }
-
-  Alignment { comments: page.comments, rows, regions: regions.finish() }
+  rulers.check(page.blocks, rows[0])
+  Alignment { comments: page.comments, rows, regions: brackets.read_regions(page.blocks) }
 }

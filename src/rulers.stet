@@ -1,5 +1,8 @@
 // Checks the numbers on a block's rulers against the top row's letters.
-import ./blocks { Block, GuideLine, InvalidFile }
+import ./alignment { Row }
+import ./blocks { Block, GuideLine, InvalidFile, total_width }
+import ./brackets
+import ./numbering
 
 const ruler_symbols = ascii_set("0123456789|.- ")
 const digits = ascii_set("0123456789")
@@ -7,9 +10,7 @@ const digits = ascii_set("0123456789")
 // A number on a ruler, and the offsets of its first and last characters.
 type Number { value: Int, first: Size, last: Size }
 
-fn refusal(ruler: GuideLine, reason: Str) -> InvalidFile {
-  InvalidFile { line_number: ruler.line_number, reason }
-}
+fn refusal(line_number: Int, reason: Str) -> InvalidFile { InvalidFile { line_number, reason } }
 
 fn read_numbers(ruler: GuideLine) -> List<Number> {
   text = ruler.text
@@ -18,7 +19,7 @@ fn read_numbers(ruler: GuideLine) -> List<Number> {
   is_ruler = text.bytes.all(byte => ruler_symbols.has(byte))
     and text.bytes.any(byte => byte == '|' or byte.is_digit())
   if not is_ruler {
-    fail refusal(ruler, "an indented line has to be a ruler or brackets")
+    fail refusal(ruler.line_number, "an indented line has to be a ruler or brackets")
   }
 
   var numbers = List<Number>(), end: Size = 0
@@ -50,8 +51,17 @@ fn labeled_offset(number: Number, ticks: Set<Int>) -> Int {
   number.last
 }
 
-// `positions` has the top row's position in each of the block's columns, or none at a gap.
-pub fn check(rulers: [GuideLine], block: Block, positions: [Int?]) {
+// A ruler's number, with the block's column that it labels, if it's at one.
+type Label { line_number: Int, value: Int, column: Size? }
+
+fn read_labels(block: Block) -> List<Label> {
+  claim if succeeds {
+    every label in result {
+      label.column is not some(column) or column < block.offsets.size
+    }
+  }
+
+  rulers = block.guides.filter(line => not brackets.has_brackets(line))
   var ticks = Set<Int>()
   for ruler in rulers {
     for offset, byte in ruler.text.bytes {
@@ -59,14 +69,68 @@ pub fn check(rulers: [GuideLine], block: Block, positions: [Int?]) {
     }
   }
 
-  for ruler in rulers {
-    for number in read_numbers(ruler) {
-      column = block.column_at(labeled_offset(number, ticks))
-      position = (if column is some(found) { positions[found] } else { none })
-        else fail refusal(ruler, "the ruler's {number.value} isn't at a letter of the top row")
-      if position != number.value {
-        fail refusal(ruler, "the ruler's {number.value} is at the top row's position {position}")
+  rulers.flat_map(ruler => read_numbers(ruler).map(number => Label {
+    line_number: ruler.line_number,
+    value: number.value,
+    column: block.column_at(labeled_offset(number, ticks)),
+  }))
+}
+
+// Whether a label is at one of the top row's letters and gives its true position, in a block that
+// starts at the column `first`.
+spec fn is_right(label: Label, top: Row, first: Int) -> Bool {
+  label.column is some(column)
+    and 0 <= first + column < top.cells.size
+    and top.cells[first + column] != :gap
+    and label.value == numbering.last_position(top.start, top.cells[..first + column + 1])
+}
+
+// `positions` has the top row's position in each of the block's columns, or none at a gap.
+fn check_label(label: Label, positions: [Int?]) {
+  claim succeeds == (label.column is some(column) and positions[column] == label.value)
+  claim if fails InvalidFile(refused) { refused.line_number == label.line_number }
+
+  Label { line_number, value, column } = label
+  position = (if column is some(found) { positions[found] } else { none })
+    else fail refusal(line_number, "the ruler's {value} isn't at a letter of the top row")
+  if position != value {
+    fail refusal(line_number, "the ruler's {value} is at the top row's position {position}")
+  }
+}
+
+pub spec fn are_right(blocks: [Block], top: Row) -> Bool {
+  every at, block in blocks {
+    read_labels(block) returns labels
+      and every label in labels { is_right(label, top, total_width(blocks[..at])) }
+  }
+}
+
+pub fn check(blocks: [Block], top: Row) {
+  claim if succeeds { are_right(blocks, top) }
+
+  // If the rulers can be read, only a wrong number is refused, and at its own line.
+  claim if fails InvalidFile(refused) {
+    any at, block in blocks {
+      if read_labels(block) returns labels {
+        any label in labels {
+          label.line_number == refused.line_number
+            and not is_right(label, top, total_width(blocks[..at]))
+        }
       }
     }
+  }
+
+  positions = numbering.positions(top.start, top.cells)
+  var first: Size = 0
+  for at, block in blocks {
+    invariant first == total_width(blocks[..at])
+    invariant every done in 0..at {
+      read_labels(blocks[done]) returns labels
+        and every label in labels { is_right(label, top, total_width(blocks[..done])) }
+    }
+
+    end = first + block.width()
+    for label in read_labels(block) { check_label(label, positions[first..end]) }
+    first = end
   }
 }
