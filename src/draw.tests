@@ -1,3 +1,7 @@
+import random
+import ./helpers { sample_of }
+import ./samples { Sample }
+
 fn redrawn(file: Str, width: Width) -> Text { draw(join.read_alignment(file), width) }
 
 test "only a match is drawn as a dot" {
@@ -94,4 +98,15 @@ test "any reference and any width read back as the same rows and regions" (
       == original.rows.sorted_by(row => row.name[..])
     expect (current.regions, current.comments) == (original.regions, original.comments)
   }
+}
+
+test "a file in any layout keeps its rows and regions when it's redrawn" (seed: u64) {
+  var rng = random.new(seed)
+  sample = samples.any_sample(edit rng)
+  var alignment = join.read_alignment(samples.any_layout(edit rng, sample).file())
+  top = sample.rows[rng.below(sample.rows.size)]
+  expect alignment.change_reference(top.name)
+  rows = [top] + sample.rows.filter(row => row != top)
+  expect sample_of(join.read_alignment(draw(alignment, 1 + rng.below(45))))
+    == Sample { ..sample, rows }
 }

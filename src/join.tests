@@ -1,4 +1,6 @@
-import ./helpers { refusal_of }
+import random
+import ./helpers { refusal_of, sample_of }
+import ./samples
 
 fn rows_of(file: Str) -> List<Text> {
   read_alignment(file).rows.map(row => "{row.name} {row.start} {cells.spell(row.cells)}")
@@ -42,4 +44,11 @@ test "blocks that don't fit together are refused" {
   expect refusal_of("A A\nB .\n\nB C\nA .") == "4: the top row has to be A"
   expect refusal_of("A A\nA C")
     == "2: A is in this block twice, and blocks need a blank line between"
+}
+
+test "a right file is accepted and gives the same rows, however it's laid out" (seed: u64) {
+  var rng = random.new(seed)
+  sample = samples.any_sample(edit rng)
+  file = samples.any_layout(edit rng, sample).file()
+  expect sample_of(read_alignment(file)) == sample
 }

@@ -1,0 +1,214 @@
+// Makes up alignments, and writes them in all the ways that README.md allows. It works on text and
+// shares no code with the program, so that it can't share a mistake with `draw`.
+import random { Rng }
+
+// `symbols` has a capital, a ? or a dash for each column.
+pub data Sequence { name: Text, start: Int, symbols: Text }
+pub data Span { first: Int, last: Int, label: Text }
+pub data Sample { rows: List<Sequence>, spans: List<Span> }
+
+// Each of these takes five cells of a terminal.
+const names: List<Text> = ["ref.1", "01234", "型é*A", "A1-01", "[.-#]"]
+const labels: List<Text> = ["exon 7", "12", "-35 box", "型"]
+const starts: List<Int> = [1, 1, 1, 2, -1, -2, -9, -12, 7, 95, -103, 999_999_999_999_999_990]
+
+fn one_in(edit rng: Rng, odds: Int) -> Bool { rng.below(odds) == 0 }
+
+fn any_symbol(edit rng: Rng, symbols: Str) -> Text {
+  at = rng.below(symbols.size)
+  symbols[at..at + 1]
+}
+
+// Counts letters off one at a time. A count of 0 gives the position before the first.
+pub fn nth_position(start: Int, count: Int) -> Int {
+  var number = if start == 1 { -1 } else { start - 1 }
+  for _ in 0..count {
+    number = if number == -1 { 1 } else { number + 1 }
+  }
+
+  number
+}
+
+pub fn ungapped(symbols: Str) -> Text { symbols.replace("-", "") }
+
+// Rows mostly follow the top one, and some alphabets make runs of gaps or shifted repeats likely.
+pub fn any_sample(edit rng: Rng) -> Sample {
+  width = 1 + rng.below(if one_in(edit rng, 3) { 5 } else { 40 })
+  alphabet = ["ACGT-", "AACCGGTT--NR?", "AC---N", "A-", "AAN--"][rng.below(5)]
+  var rows = List<Sequence>()
+  for name in names[..1 + rng.below(names.size)] {
+    odds = 1 + rng.below(8)
+    var symbols = ""
+    for column in 0..width {
+      is_copied = not rows.is_empty() and not one_in(edit rng, odds)
+      if is_copied {
+        symbols.add(rows[0].symbols[column..column + 1])
+      } else {
+        symbols.add(any_symbol(edit rng, alphabet))
+      }
+    }
+
+    // A row of gaps has no first letter to number.
+    start = if ungapped(symbols).is_empty() { 1 } else { starts[rng.below(starts.size)] }
+    rows.push(Sequence { name, start, symbols })
+  }
+
+  var spans = List<Span>()
+  for label in labels[..rng.below(labels.size + 1)] {
+    first = rng.below(width)
+    spans.push(Span { first, last: first + rng.below(width - first), label })
+  }
+
+  Sample { rows, spans: spans.sorted_by(span => (span.first, span.last, span.label[..])) }
+}
+
+// A number in the file. It's right if it's the position of one of these `letters` of its row, or if
+// it's 0 and `may_be_zero`.
+pub data Number {
+  row: Int,
+  letters: List<Int>,
+  may_be_zero: Bool = false,
+  sets_start: Bool = false,
+  is_on_ruler: Bool = false,
+  is_flush_left: Bool = false,
+  value: Int = 0,
+}
+
+// A number always takes `room` cells, so that changing it moves nothing else.
+pub type Word = text(Text) | number(Number)
+pub data Layout { lines: List<List<Word>>, room: Int, line_end: Text }
+
+pub fn Layout.file(self) -> Text {
+  var file = ""
+  for line in @lines {
+    for word in line {
+      file.add(match word {
+        :text(text) => text
+        :number(number) if number.is_flush_left => "{number.value}".pad_end(@room)
+        :number(number) => "{number.value}".pad_start(@room)
+      })
+    }
+
+    file.add(@line_end)
+  }
+
+  file
+}
+
+// Fills in one of the values that the number may have.
+fn printed(edit rng: Rng, number: Number, sample: Sample) -> Word {
+  count = number.letters[rng.below(number.letters.size)]
+  is_zero = number.may_be_zero and one_in(edit rng, 2)
+  value = if is_zero { 0 } else { nth_position(sample.rows[number.row].start, count) }
+  :number(Number { ..number, value })
+}
+
+// The columns `first..end`, which make one block.
+type Cut { first: Int, end: Int, room: Int }
+
+// Returns the row's line, and how far from the left each of its symbols is.
+fn row_line(edit rng: Rng, sample: Sample, row: Int, cut: Cut) -> (List<Word>, List<Int>) {
+  Sequence { name, start, symbols } = sample.rows[row]
+  before = ungapped(symbols[..cut.first]).size
+  through = ungapped(symbols[..cut.end]).size
+  left = Number {
+    row,
+    letters: if through > before { [before + 1] } else { [before, before + 1] },
+    may_be_zero: through == 0,
+    sets_start: before == 0 < through,
+  }
+
+  var words: List<Word> = [:text(name + (if one_in(edit rng, 2) { "\t" } else { "   " }))]
+  var offset = 8
+  if (left.sets_start and start != 1) or not one_in(edit rng, 3) {
+    words.append([printed(edit rng, left, sample), :text(" ")])
+    offset += cut.room + 1
+  }
+
+  var text = "", offsets = List<Int>()
+  group = 1 + rng.below(12)
+  for column in cut.first..cut.end {
+    if column > cut.first and (column - cut.first) % group == 0 { text.add(" ") }
+    offsets.push(offset + text.size)
+    symbol = symbols[column..column + 1]
+    is_dot =
+      row > 0 and symbols[column] == sample.rows[0].symbols[column] and not one_in(edit rng, 4)
+    text.add(if is_dot { "." } else if one_in(edit rng, 4) { symbol.lower_ascii() } else { symbol })
+  }
+
+  words.push(:text("{text} "))
+  if not one_in(edit rng, 3) {
+    words.push(
+      printed(edit rng, Number { row, letters: [through], may_be_zero: through == 0 }, sample)
+    )
+  }
+
+  (words, offsets)
+}
+
+// A number ends over its letter, or else begins there and has a tick.
+fn ruler_lines(edit rng: Rng, sample: Sample, cut: Cut, offsets: [Int]) -> List<List<Word>> {
+  symbols = sample.rows[0].symbols
+  is_flush_left = one_in(edit rng, 2)
+  var numbers = List<Word>(), used = 0, ticks = " "
+  for column in cut.first..cut.end {
+    offset = offsets[column - cut.first]
+    from = if is_flush_left { offset } else { offset + 1 - cut.room }
+    if symbols[column] == '-' or from <= used or one_in(edit rng, 3) { continue }
+    count = ungapped(symbols[..column + 1]).size
+    number = Number { row: 0, letters: [count], is_on_ruler: true, is_flush_left }
+    numbers.append([:text(" ".repeat(from - used)), printed(edit rng, number, sample)])
+    used = from + cut.room
+    ticks.add(any_symbol(edit rng, " .-").repeat(offset - ticks.size) + "|")
+  }
+
+  if numbers.is_empty() { return [] }
+  if is_flush_left or one_in(edit rng, 2) { [numbers, [:text(ticks)]] } else { [numbers] }
+}
+
+fn bracket_line(edit rng: Rng, span: Span, cut: Cut, offsets: [Int]) -> Text? {
+  if span.last < cut.first or span.first >= cut.end { return none }
+  from = offsets[max(span.first, cut.first) - cut.first]
+  to = offsets[min(span.last, cut.end - 1) - cut.first]
+  indent = " ".repeat(from)
+  filler = any_symbol(edit rng, "-= ")
+  match (span.first >= cut.first, span.last < cut.end) {
+    (true, true) if from == to => "{indent}^ {span.label}"
+    (true, true) => "{indent}[{filler.repeat(to - from - 1)}] {span.label}"
+    (true, false) => "{indent}[{filler.repeat(to - from)} {span.label}"
+    (false, true) => "{indent}{filler.repeat(to - from)}] {span.label}"
+    (false, false) => if one_in(edit rng, 2) { some("{indent}== {span.label}") } else { none }
+  }
+}
+
+fn block_lines(edit rng: Rng, sample: Sample, cut: Cut) -> List<List<Word>> {
+  var order = List.filled_by(sample.rows.size, row => row)
+  if cut.first > 0 { rng.shuffle(edit order[1..]) }
+  (top, offsets) = row_line(edit rng, sample, 0, cut)
+  var lines: List<List<Word>> = [top]
+  for row in order[1..] { lines.push(row_line(edit rng, sample, row, cut).0) }
+
+  var others = ruler_lines(edit rng, sample, cut, offsets)
+  for span in sample.spans {
+    if bracket_line(edit rng, span, cut, offsets) is some(text) { others.push([:text(text)]) }
+  }
+
+  if one_in(edit rng, 4) { others.push([:text("# 1 ACGT 9")]) }
+  for line in others { lines.insert(rng.below(lines.size + 1), line) }
+  lines
+}
+
+// Blocks have any widths, and a line may have its letters in groups, lack its counts or be moved.
+pub fn any_layout(edit rng: Rng, sample: Sample) -> Layout {
+  width = sample.rows[0].symbols.size
+  room = if sample.rows.any(row => row.start > 1000) { 20 } else { 5 }
+  var lines = List<List<Word>>(), first = 0
+  while first < width {
+    end = min(width, first + 1 + rng.below(if one_in(edit rng, 3) { 3 } else { 30 }))
+    lines.append(block_lines(edit rng, sample, Cut { first, end, room }))
+    for _ in 0..1 + rng.below(2) { lines.push([]) }
+    first = end
+  }
+
+  Layout { lines, room, line_end: if one_in(edit rng, 4) { "\r\n" } else { "\n" } }
+}
