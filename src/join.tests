@@ -1,6 +1,6 @@
 import random
 import ./helpers { refusal_of, sample_of }
-import ./samples
+import ./samples { Layout, Number, nth_position }
 
 fn rows_of(file: Str) -> List<Text> {
   read_alignment(file).rows.map(row => "{row.name} {row.start} {cells.spell(row.cells)}")
@@ -51,4 +51,60 @@ test "a right file is accepted and gives the same rows, however it's laid out" (
   sample = samples.any_sample(edit rng)
   file = samples.any_layout(edit rng, sample).file()
   expect sample_of(read_alignment(file)) == sample
+}
+
+// Each number in the file, with its line's number.
+fn numbers_of(layout: Layout) -> List<(Int, Number)> {
+  var numbers = List<(Int, Number)>()
+  for index, line in layout.lines {
+    for word in line {
+      if word is :number(number) { numbers.push((index + 1, number)) }
+    }
+  }
+
+  numbers
+}
+
+// The first line whose count is wrong, or else whose ruler is, when only this row can be at fault.
+fn line_at_fault(layout: Layout, row: Int) -> Int? {
+  numbers = numbers_of(layout).filter(((_, number)) => number.row == row)
+  var start = 1
+  if numbers.first_where(((_, number)) => number.sets_start) is some((line_number, number)) {
+    start = number.value
+    if start == 0 or start.abs() > 1_000_000_000_000_000_000 { return line_number }
+  }
+
+  wrong = numbers.filter(((_, number)) => {
+    not (number.may_be_zero and number.value == 0)
+      and not number.letters.any(count => nth_position(start, count) == number.value)
+  })
+
+  wrong.min_by(((line_number, number)) => (number.is_on_ruler, line_number)).map(found => found.0)
+}
+
+fn refused_line(file: Str) -> Int? {
+  _ = read_alignment(file) catch e { return e.line_number }
+  none
+}
+
+test "any one wrong count or ruler number is refused at its line" (seed: u64) {
+  var rng = random.new(seed)
+  layout = samples.any_layout(edit rng, samples.any_sample(edit rng))
+  for index, line in layout.lines {
+    for place, word in line {
+      :number(number) = word else continue
+      right = number.value
+      value = [right + 1, right - 1, right + 10, -right, 0][rng.below(5)]
+      var changed = copy layout
+      changed.lines[index][place] = :number(Number { ..number, value })
+
+      // A changed start can only be caught where another number disagrees with it, and a line of
+      // gaps has several right counts.
+      refused = refused_line(changed.file())
+      expect refused == line_at_fault(changed, number.row)
+      if not number.sets_start and number.letters.size == 1 and not number.may_be_zero {
+        expect refused == index + 1
+      }
+    }
+  }
 }
