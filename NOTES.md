@@ -34,6 +34,8 @@ SPEC.md gives no file format, so README.md defines one. These choices most need 
   is a later count or a ruler that disagrees with it.
 - A line of only gaps may have its row's latest position on either side, or 0 if the row hasn't
   begun, or its next position on the left. `draw` prints no counts on such a line.
+- On a ruler, one dash before a number is a minus sign, and two or more are the ruler's line. A
+  number that spans several `|` labels the last.
 - A square bracket may stand on the space just outside its region's end.
 - Regions may overlap, unless they have the same label.
 - Substitutions side by side are listed one by one. Columns where both rows have a gap don't split

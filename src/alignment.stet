@@ -34,5 +34,12 @@ pub fn Alignment.change_reference(edit self, name: Str) -> Bool {
 
 // The labels of the regions that share a column with `first..end`.
 pub fn Alignment.labels(self, first: Size, end: Size) -> List<Text> {
+  require first < end
+  claim every label: Text {
+    result.has(label) == any region in @regions {
+      region.label == label and max(region.first, first) <= min(region.last, end - 1)
+    }
+  }
+
   @regions.filter(region => region.overlaps(first, end)).map(region => region.label)
 }

@@ -13,6 +13,10 @@ test "a line of gaps has no counts" {
     == "top -2 AC -1\nb      --\n\ntop  1 GT 2\nb    1 .. 2\n"
 }
 
+test "a ruler numbers the positions before 1 too" {
+  expect redrawn("a -11 ACG", 60) == "     -10\n       |\na -11 ACG -9\n"
+}
+
 test "regions and rulers follow their columns" {
   expect redrawn("     [===] exon\n      ^ site\na 8 AC-GTAC", 2) == """
           [ exon

@@ -41,6 +41,8 @@ test "check lists the rows" with scenarios {
       two    8 to 21         14        1
       three  8 to 19         12        1
       """)
+    expect run_command("check -", input: "a ANX?*R-").stdout
+      .ends_with("1 to 6           6        5\n")
     expect run_command("check -", input: "a -").stdout.contains("a    none")
   })
 }
@@ -108,6 +110,8 @@ test "draw puts the chosen reference on top, at the chosen width" with scenarios
       one   13 .....- 17
       three 14 ..?... 19
       """)
+    expect run_command("draw -", input: "a {"-".repeat(61)}")
+      == printed("a    {"-".repeat(60)}\n\na    -")
     expect run_command("draw sample --width 0").exit_code == 2
   })
 }

@@ -6,6 +6,12 @@ test "a number labels its tick, or else the letter under its last digit" {
   expect refusal_of("A 98 ACG-T\n{ruler}") == "accepted"
 }
 
+test "a number that spans several ticks labels the last" {
+  expect refusal_of("     100\n     |||\nA 98 ACGT") == "accepted"
+  expect refusal_of("       100\n       |||\nA 98 ACGTA")
+    == "1: the ruler's 100 is at the top row's position 102"
+}
+
 test "a ruler skips gaps and spaces, and carries on from earlier blocks" {
   expect refusal_of("  1    3\nA A-C- G\n\n  ---6\nA A-CG") == "accepted"
   expect refusal_of("    -2 1\nA -2 ACG") == "accepted"
