@@ -252,8 +252,6 @@ pub fn Change.name(self, start: Start) -> Text {
     if is_found_in(self, reference, variant) {
       result.bytes == true_name(start, reference, variant, @first_column, @end_column)
     }
-  } by {
-    columns_give_the_numbers(self, reference, variant)
   }
 
   first = position(start, @before + 1)
@@ -266,19 +264,4 @@ pub fn Change.name(self, start: Start) -> Text {
   if @added.is_empty() { return "{place}del{cells.spell(@removed)}" }
   if @kind is :unknown { return "{place}?" }
   "{place}{cells.spell(@removed)}>{cells.spell(@added)}"
-}
-
-proof fn columns_give_the_numbers(change: Change, reference: [Cell], variant: [Cell]) {
-  require is_found_in(change, reference, variant)
-
-  spec first = change.first_column
-  spec end = change.end_column
-
-  claim without_gaps(reference[..end]).size == change.before + change.removed.size
-  claim not change.removed.is_empty() or not change.added.is_empty()
-  claim if not change.removed.is_empty() and not change.added.is_empty() {
-    (change.kind == :unknown) == not tells_apart(reference[first], variant[first])
-  }
-
-  prove reference[..end] == reference[..first] + reference[first..end]
 }

@@ -124,10 +124,6 @@ pub fn check(blocks: [Block], top: Row) {
   var first: Size = 0
   for at, block in blocks {
     invariant first == total_width(blocks[..at])
-    invariant every done in 0..at {
-      read_labels(blocks[done]) returns labels
-        and every label in labels { is_right(label, top, total_width(blocks[..done])) }
-    }
 
     end = first + block.width()
     for label in read_labels(block) { check_label(label, positions[first..end]) }

@@ -10,21 +10,6 @@ proof fn widths_add_up(pieces: [Piece], name: [u8], blocks: [Block], count: Int)
   if count > 0 { widths_add_up(pieces, name, blocks, count - 1) }
 }
 
-proof fn piece_is_shown(row: Row, pieces: [Piece], blocks: [Block], at: Int) {
-  require is_joined(row, pieces), is_row_of(pieces, row.name, blocks), 0 <= at < blocks.size
-
-  claim shows(pieces[at].line, blocks[at], row, total_width(blocks[..at]))
-
-  widths_add_up(pieces, row.name, blocks, at)
-  spec first = total_width(blocks[..at])
-  prove pieces == pieces[..at] + [pieces[at]] + pieces[at + 1..]
-  prove row.cells == joined(pieces[..at]) + pieces[at].cells + joined(pieces[at + 1..])
-  prove row.cells[..first] == joined(pieces[..at])
-  prove row.cells[first..first + pieces[at].cells.size] == pieces[at].cells
-  prove not is_at_fault(pieces, at)
-  prove numbering.is_start(row.start)
-}
-
 proof fn joined_rows_agree(rows: [Row], gathered: [List<Piece>], blocks: [Block]) {
   require is_gathered(gathered, blocks), rows.size == gathered.size
   require every index, row in rows { is_joined(row, gathered[index]) }
@@ -39,7 +24,5 @@ proof fn joined_rows_agree(rows: [Row], gathered: [List<Piece>], blocks: [Block]
     every at, block in blocks {
       shows(gathered[index][at].line, block, row, total_width(blocks[..at]))
     }
-  } by {
-    piece_is_shown(row, gathered[index], blocks, at)
   }
 }
