@@ -31,7 +31,7 @@ SPEC.md gives no file format, so README.md defines one. These choices most need 
 - Only the first mistake that's found in a file is reported, and nothing is printed before it.
 - A row's first position is at most 10^18 from zero.
 - The count before a row's first letter is believed. If that's the wrong one, the line that's named
-  is a later count or a ruler that disagrees with it.
+  has another count or a ruler that disagrees with it, and if none does, the file is accepted.
 - A line of only gaps may have its row's latest position on either side, or 0 if the row hasn't
   begun, or its next position on the left. `draw` prints no counts on such a line.
 - On a ruler, one dash before a number is a minus sign, and two or more are the ruler's line. A

@@ -28,8 +28,9 @@ fn model_labels(sample: Sample, first: Int, last: Int) -> Text {
 }
 
 fn model_heading(top: Sequence) -> Text {
-  span = "{top.start} to {position_before(top, top.symbols.size)}"
-  "Reference: {top.name}, positions {if ungapped(top.symbols).is_empty() { "none" } else { span }}\n"
+  last = position_before(top, top.symbols.size)
+  span = if ungapped(top.symbols).is_empty() { "none" } else { "{top.start} to {last}" }
+  "Reference: {top.name}, positions {span}\n"
 }
 
 fn only_gaps_differ(one: Sequence, other: Sequence) -> Bool {
