@@ -46,3 +46,11 @@ test "a line that can't be read is refused" {
   expect refusal("A C\n\n A C")
     == "3: this block has only indented lines, and a row's name has to start its line"
 }
+
+test "a space that isn't an ordinary one is refused, except in a comment" {
+  expect refusal("ref\u{a0}245 ACGT\nvar\u{a0}245 ..T.")
+    == "1: the line has U+00A0 in place of an ordinary space"
+  expect refusal("ref ACGT\nvar\u{3000}ACGT ..T.")
+    == "2: the line has U+3000 in place of an ordinary space"
+  expect read_page("# 1\u{a0}kb\nA C").comments == ["# 1\u{a0}kb"]
+}
