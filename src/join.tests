@@ -108,3 +108,29 @@ test "any one wrong count or ruler number is refused at its line" (seed: u64) {
     }
   }
 }
+
+// Every character that Unicode calls a space, other than the ordinary one.
+const other_spaces = "\u{a0}\u{1680}\u{2000}\u{2001}\u{2002}\u{2003}\u{2004}\u{2005}\u{2006}"
+  + "\u{2007}\u{2008}\u{2009}\u{200a}\u{202f}\u{205f}\u{3000}"
+
+test "a file that looks the same is read the same, or refused at the line that differs" (
+  seed: u64,
+) {
+  var rng = random.new(seed)
+  sample = samples.any_sample(edit rng)
+  lines = samples.any_layout(edit rng, sample).file().lines().map(line => "{line}")
+  spaces = other_spaces.char_list()
+  for index, line in lines {
+    words = line.split(' ').list()
+    if words.size == 1 { continue }
+    at = 1 + rng.below(words.size - 1)
+    space = spaces[rng.below(spaces.size)]
+    var changed = copy lines
+    changed[index] = "{words[..at].join(" ")}{space}{words[at..].join(" ")}"
+    file = changed.join("\n")
+    match refused_line(file) {
+      some(line_number) => expect line_number == index + 1 and not line.starts_with("#")
+      none => expect sample_of(read_alignment(file)) == sample
+    }
+  }
+}
