@@ -28,6 +28,7 @@ SPEC.md gives no file format, so README.md defines one. These choices most need 
 ## Other rules
 - Letters may be in either case, and are printed in capitals. U and amino acids are refused.
 - A file has to be UTF-8, with no control characters. A tab moves to the next multiple of 8.
+- Outside a comment, a no-break space or any other special space is refused.
 - Only the first mistake that's found in a file is reported, and nothing is printed before it.
 - A row's first position is at most 10^18 from zero.
 - The count before a row's first letter is believed. If that's the wrong one, the line that's named

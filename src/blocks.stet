@@ -60,6 +60,8 @@ fn expand_tabs(line: Str) -> Text {
   expanded
 }
 
+fn is_comment(line: Str) -> Bool { line.trim_start().starts_with("#") }
+
 fn clean_line(raw: [u8], line_number: Int) -> Text {
   text = raw.utf8() else fail InvalidFile { line_number, reason: "the line isn't UTF-8" }
   line = expand_tabs(text.trim_end())
@@ -67,6 +69,16 @@ fn clean_line(raw: [u8], line_number: Int) -> Text {
     // In a name, a byte order mark would be lost if that row were redrawn on the first line.
     if char.is_unsafe_to_print() or char == '\u{feff}' {
       fail InvalidFile { line_number, reason: "the line has a control character" }
+    }
+
+    // A no-break space may have been meant to part two words or to join them, and a wrong guess
+    // would move every position.
+    if char != ' ' and char.is_space() and not is_comment(line) {
+      code = Int(char).hex(4).upper_ascii()
+      fail InvalidFile {
+        line_number,
+        reason: "the line has U+{code} in place of an ordinary space",
+      }
     }
   }
 
@@ -155,7 +167,7 @@ pub fn read_page(file: [u8]) -> Page {
     line = clean_line(raw, line_number)
     if line.is_empty() {
       finish_block(replace(edit partial, PartialBlock {}), edit blocks)
-    } else if line.trim_start().starts_with("#") {
+    } else if is_comment(line) {
       comments.push(line.trim_start())
     } else if line.starts_with(" ") {
       partial.guides.push(GuideLine { line_number, text: line })
