@@ -12,6 +12,15 @@ test "a label goes inside its brackets, or after them" {
   expect regions_of("  [-- -35 - D- --]\nA ACGTACGTACGTACGT") == ["0-15 -35 - D-"]
 }
 
+test "a label keeps its minus sign, even against a bracket" {
+  line = each("  [-35 box]", "  [-------]-35 box")
+  expect regions_of("{line}\nA ACGTACGTA") == ["0-8 -35 box"]
+  expect regions_of("   ^-67T>C\nA ACG") == ["1-1 -67T>C"]
+
+  // These dashes are the bracket's line.
+  expect regions_of("  {each("[-7-]", "[--7]", "[=7=]")}\nA ACGTA") == ["0-4 7"]
+}
+
 test "a line may have several regions, and lines may overlap" {
   expect regions_of("   [-型-][b]^ G>A\n    [] c\nA ACGTACGTACGT")
     == ["1-6 型", "2-3 c", "7-9 b", "10-10 G>A"]
