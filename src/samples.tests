@@ -1,6 +1,7 @@
 // Makes up alignments, and writes them in all the ways that README.md allows. It works on text and
 // shares no code with the program, so that it can't share a mistake with `draw`.
 import random { Rng }
+import unicode
 
 // `symbols` has a capital, a ? or a dash for each column.
 pub data Sequence { name: Text, start: Int, symbols: Text }
@@ -166,19 +167,37 @@ fn ruler_lines(edit rng: Rng, sample: Sample, cut: Cut, offsets: [Int]) -> List<
   if is_flush_left or one_in(edit rng, 2) { [numbers, [:text(ticks)]] } else { [numbers] }
 }
 
+// Fills `room` cells with the label, if it fits. A space parts it from any filler.
+fn label_inside(edit rng: Rng, label: Str, filler: Str, room: Int) -> Text? {
+  spare = room - unicode.display_width(label)
+  if spare < 0 { return none }
+  left = rng.below(spare + 1)
+  before = if left == 0 { "" } else { filler.repeat(left - 1) + " " }
+  after = if left == spare { "" } else { " " + filler.repeat(spare - left - 1) }
+  "{before}{label}{after}"
+}
+
 fn bracket_line(edit rng: Rng, span: Span, cut: Cut, offsets: [Int]) -> Text? {
   if span.last < cut.first or span.first >= cut.end { return none }
   from = offsets[max(span.first, cut.first) - cut.first]
   to = offsets[min(span.last, cut.end - 1) - cut.first]
   indent = " ".repeat(from)
-  filler = any_symbol(edit rng, "-= ")
-  match (span.first >= cut.first, span.last < cut.end) {
-    (true, true) if from == to => "{indent}^ {span.label}"
-    (true, true) => "{indent}[{filler.repeat(to - from - 1)}] {span.label}"
-    (true, false) => "{indent}[{filler.repeat(to - from)} {span.label}"
-    (false, true) => "{indent}{filler.repeat(to - from)}] {span.label}"
-    (false, false) => if one_in(edit rng, 2) { some("{indent}== {span.label}") } else { none }
+  opening = if span.first >= cut.first { "[" } else { "" }
+  closing = if span.last < cut.end { "]" } else { "" }
+  space = if one_in(edit rng, 2) { " " } else { "" }
+  if span.first == span.last { return "{indent}^{space}{span.label}" }
+  if opening == "" and closing == "" {
+    return if one_in(edit rng, 2) { some("{indent}== {span.label}") } else { none }
   }
+
+  filler = any_symbol(edit rng, "-= ")
+  room = to - from + 1 - opening.size - closing.size
+  if one_in(edit rng, 2) and label_inside(edit rng, span.label, filler, room) is some(inside) {
+    return "{indent}{opening}{inside}{closing}"
+  }
+
+  ending = if closing == "" { " " } else { "]{space}" }
+  "{indent}{opening}{filler.repeat(room)}{ending}{span.label}"
 }
 
 fn block_lines(edit rng: Rng, sample: Sample, cut: Cut) -> List<List<Word>> {
