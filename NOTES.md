@@ -38,6 +38,9 @@ SPEC.md gives no file format, so README.md defines one. These choices most need 
 - On a ruler, one dash before a number is a minus sign, and two or more are the ruler's line. A
   number that spans several `|` labels the last.
 - A square bracket may stand on the space just outside its region's end.
+- Dashes and `=` around a label are dropped if they touch a bracket or stand alone. One dash before
+  a number is kept as a minus sign, as in `[-35 box]`, unless filler touches the label's other end
+  too, as in `[-7-]`.
 - Regions may overlap, unless they have the same label.
 - Substitutions side by side are listed one by one. Columns where both rows have a gap don't split
   an insertion or a deletion.

@@ -20,12 +20,16 @@ fn refusal(line_number: Int, reason: Str) -> InvalidFile { InvalidFile { line_nu
 
 fn is_filler(word: Str) -> Bool { word.skip(0, filler) == word.size }
 
-// Drops the filler around a label, if it touches a bracket or stands alone. So a label such as
-// "-35 box" keeps its dash.
+// Drops the filler around a label, if it touches a bracket or stands alone.
 fn read_label(text: Str, ends_at_bracket: Bool) -> Text {
-  first = text.skip(0, filler)
-  var end = text.size
+  var first = text.skip(0, filler), end = text.size
   while ends_at_bracket and end > first and filler.has(text[end - 1]) { end -= 1 }
+
+  // As on a ruler, one dash before a number is a minus sign. But in [-7-] it's filler, as the one
+  // at the other end shows.
+  is_signed = text.starts_with("-") and text.get(1) is some(byte) and byte.is_digit()
+  if is_signed and (end == text.size or text[end - 1] == ' ') { first = 0 }
+
   words = text[first..end].words().list()
   first_word = words.find_where(word => not is_filler(word)) else return ""
   last_word = words.find_last_where(word => not is_filler(word)) else return ""
