@@ -37,6 +37,21 @@ test "a region carries on until it's closed" {
   expect regions_of("  [ a\nA AC\n\n   [ a\n  ] a\nA GT\n\n  ] a\nA A") == ["0-2 a", "3-4 a"]
 }
 
+test "filler may touch a label in a region that spans blocks, as in one that doesn't" {
+  expect regions_of("  [-ex 7-]\nA ACGTACGT") == ["0-7 ex 7"]
+  opening = each("[-ex 7--", "[ex 7---", "[-- ex 7")
+  middle = each("==ex 7==", "== ex 7")
+  closing = each("--ex 7-]", "---ex 7]", "-------] ex 7")
+  file = [opening, middle, closing].map(line => "  {line}\nA ACGTACGT\n").join("\n")
+  expect regions_of(file) == ["0-23 ex 7"]
+}
+
+test "a label that's set off by spaces keeps its own dashes in every block" {
+  closing = each("-D- ---]", "-------] -D-")
+  expect regions_of("  [== -D-\nA ACGT\n\n  == -D-\nA AC\n\n  {closing}\nA ACGTACGT")
+    == ["0-13 -D-"]
+}
+
 test "brackets that can't be placed are refused" {
   expect refusal_of("  [ a\nA ACG") == "1: \"a\" is never closed"
   expect refusal_of("  {each("]", "==")} a\nA ACG") == "1: \"a\" isn't open from an earlier block"
