@@ -167,11 +167,17 @@ fn ruler_lines(edit rng: Rng, sample: Sample, cut: Cut, offsets: [Int]) -> List<
   if is_flush_left or one_in(edit rng, 2) { [numbers, [:text(ticks)]] } else { [numbers] }
 }
 
-// Fills `room` cells with the label, if it fits. A space parts it from any filler.
+// Fills `room` cells with the label, if it fits. Spaces part it from the filler on both sides or on
+// neither, and always if it has a dash of its own.
 fn label_inside(edit rng: Rng, label: Str, filler: Str, room: Int) -> Text? {
   spare = room - unicode.display_width(label)
   if spare < 0 { return none }
   left = rng.below(spare + 1)
+  is_sign = left == 1 and left == spare and filler == "-" and label[0].is_digit()
+  if one_in(edit rng, 2) and not label.starts_with("-") and not is_sign {
+    return "{filler.repeat(left)}{label}{filler.repeat(spare - left)}"
+  }
+
   before = if left == 0 { "" } else { filler.repeat(left - 1) + " " }
   after = if left == spare { "" } else { " " + filler.repeat(spare - left - 1) }
   "{before}{label}{after}"
@@ -187,7 +193,9 @@ fn bracket_line(edit rng: Rng, span: Span, cut: Cut, offsets: [Int]) -> Text? {
   space = if one_in(edit rng, 2) { " " } else { "" }
   if span.first == span.last { return "{indent}^{space}{span.label}" }
   if opening == "" and closing == "" {
-    return if one_in(edit rng, 2) { some("{indent}== {span.label}") } else { none }
+    if one_in(edit rng, 2) { return none }
+    inside = label_inside(edit rng, span.label, "=", to - from + 1) else ""
+    return if inside.starts_with("=") { "{indent}{inside}" } else { "{indent}== {span.label}" }
   }
 
   filler = any_symbol(edit rng, "-= ")
