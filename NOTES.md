@@ -41,6 +41,8 @@ SPEC.md gives no file format, so README.md defines one. These choices most need 
 - Dashes and `=` around a label are dropped if they touch a bracket or stand alone. One dash before
   a number is kept as a minus sign, as in `[-35 box]`, unless filler touches the label's other end
   too, as in `[-7-]`.
+- Where a region spans blocks, the line's edge counts as a bracket, so `[--exon 7--` is `exon 7`.
+  That's not so if the label has a space on either side, so `[== D--` is `D--`.
 - Regions may overlap, unless they have the same label.
 - Substitutions side by side are listed one by one. Columns where both rows have a gap don't split
   an insertion or a deletion.

@@ -36,6 +36,19 @@ fn read_label(text: Str, ends_at_bracket: Bool) -> Text {
   words[first_word..last_word + 1].join(" ")
 }
 
+// Reads the text after the bracket `previous`, or else from the start of the line. Where a region
+// spans blocks, the line's edge stands in for the missing bracket. That's not so if a space sets
+// the label off, since the dashes in "[== D--" are its own.
+fn label_after(previous: u8?, text: Str, ends_at_bracket: Bool) -> Text {
+  drawn = if previous is none { text.trim_start() } else { text }
+  label = drawn.trim_chars(filler)
+  if (previous is none or previous == '[') and label == label.trim() {
+    return read_label(drawn, ends_at_bracket: true)
+  }
+
+  read_label(text, ends_at_bracket)
+}
+
 // A square bracket stands over its region's end, or just outside it.
 fn column_of(symbol: u8, offset: Int, block: Block) -> Size? {
   block.column_at(offset) else match symbol {
@@ -48,9 +61,13 @@ fn column_of(symbol: u8, offset: Int, block: Block) -> Size? {
 // Returns the label that comes before any bracket, and then the brackets.
 fn split_line(line: GuideLine, block: Block, first_column: Size) -> (Text, List<Bracket>) {
   texts = line.text.split_in(bracket_symbols).list()
-  labels = List.filled_by(texts.size, index => read_label(texts[index], index + 1 < texts.size))
+  symbols = line.text.bytes.filter(byte => bracket_symbols.has(byte))
+  labels = List.filled_by(texts.size, index => {
+    label_after(symbols.get(index - 1), texts[index], index < symbols.size)
+  })
+
   var brackets = List<Bracket>(), offset = 0
-  for index, symbol in line.text.bytes.filter(byte => bracket_symbols.has(byte)) {
+  for index, symbol in symbols {
     offset += unicode.display_width(texts[index])
     column = column_of(symbol, offset, block)
       else fail refusal(line.line_number, "a {Char(symbol)} isn't at a column of the top row")
