@@ -12,6 +12,18 @@ SPEC.md gives no file format, so README.md defines one. These choices most need 
 - **Does an unknown letter differ from a gap?** Not by itself. An insertion or a deletion is listed
   as unknown unless at least one of its letters is known.
 - **Do ambiguity codes say anything?** No. R (A or G) is as unknown as N, even against a C.
+- **Should a row's first count be confirmed by something?** It's believed. If `ref 254 ACGT` is a
+  slip for 245 and the row has no other count or ruler, `check` passes and every position is 9 out.
+  The alternative is to ask for a second number.
+- **Should a row without counts take the top row's start?** It starts at 1, so with `--reference`
+  on that row, 247 may become 3. So does a row of only gaps, and `del 245 ---- 244` is refused.
+- **Can a name have two words, or start with `#`?** No. In `weak D ..T.` the D is read as a letter.
+  If every row is like that and there are no counts, each position is 1 too high, with no warning.
+  A row named `#12` is a comment, and is left out of the answers.
+- **Is the dash in `[RhD-]` part of the label?** It's dropped as filler, like the one in `[exon-]`.
+  So is the minus sign in `[-35 box---]`. Spaces around the label keep both.
+- **Should `pick` use a column where rows may differ only in how their gaps are drawn?** It does.
+  It warns of `CA-T` and `C-AT`, but not of `CA-TN` and `C-ATN`, which may be the same sequence too.
 
 ## Rules that must always hold
 1. A difference is named by its true reference position: gaps in the reference never advance the
