@@ -22,6 +22,28 @@ test "the first count on the left numbers a row" {
     == "1: a row can't start at position 9223372036854775807"
 }
 
+test "a row with no count before its first letter starts where the top row does" {
+  expect rows_of("A 245 ACG\nB -.. 246\nC 1 ... 3") == ["A 245 ACG", "B 245 -CG", "C 1 ACG"]
+  expect rows_of("A --\nB TT\n\nA 7 C\nB 9 .") == ["A 7 --C", "B 7 TTC"]
+  expect rows_of("A {each("AC", "--")}\nB 7 TT\nC GG")[2] == "C 1 GG"
+
+  // A count on an earlier line of gaps is checked, and doesn't set the start.
+  expect refusal_of("A 245 A\nB 1 -\n\nA C\nB .")
+    == "2: B is printed as starting at 1, but starts at 245"
+}
+
+test "a row of only gaps has its counts checked from the top row's start" {
+  left = each("", "245", "244", "0", "246", "1", "-1")
+  right = each("", "244", "0", "245", "-1")
+  is_right = left is "" | "245" | "244" | "0" and right is "" | "244" | "0"
+  expect refused_line("A 245 AC\nB {left} -- {right}") == if is_right { none } else { some(2) }
+}
+
+test "a top row of only gaps starts at 1" {
+  expect refusal_of("A 245 -- 244\nB 245 AC")
+    == "1: A is printed as starting at 245, but starts at 1"
+}
+
 test "a wrong count is refused" {
   expect refusal_of("A AC-T 4") == "1: A is printed as ending at 4, but ends at 3"
   expect refusal_of("A AC 2\nB .- 2") == "2: B is printed as ending at 2, but ends at 1"

@@ -208,3 +208,119 @@ test "a bad file exits with 1, and a bad command with 2" with scenarios {
     expect run_command(each("", "check", "nothing sample")).exit_code == 2
   })
 }
+
+test "a row without counts is numbered from the top row's start" with scenarios {
+  with_tool(() => {
+    file = "ref  245 ACGTAC 250\nweak     ..T...\nnull     ....-.\n"
+    expect run_command("diff - --reference weak", input: file) == printed("""
+      Reference: weak, positions 245 to 250
+
+      ref: 1 substitution, 0 insertions, 0 deletions, 5 matches
+        substitution  247T>G
+
+      null: 1 substitution, 0 insertions, 1 deletion, 4 matches
+        substitution  247T>G
+        deletion      249delA
+      """)
+  })
+}
+
+test "check lists a row from its own first count, or else from the top row's" with scenarios {
+  with_tool(() => {
+    file = """
+      ref  245 ACGTAC 250
+      weak     ..T... 250
+      own    1 ....-. 5
+      late     ------
+
+      ref  251 GGCT 254
+      weak 251 .... 254
+      own      .... 9
+      late     -.N. 247
+      """
+    expect run_command("check -", input: file) == printed("""
+      4 rows of 10 columns. No printed count is wrong.
+
+      row   positions   letters  unknown
+      ref   245 to 254       10        0
+      weak  245 to 254       10        0
+      own   1 to 9            9        0
+      late  245 to 247        3        1
+      """)
+  })
+}
+
+test "the start comes from the file's top row, and not from the reference" with scenarios {
+  with_tool(() => {
+    file = "ref  245 ACGTAC 250\nweak     ..T...\nown    1 ....-.\n"
+    expect run_command("draw - --reference own", input: file) == printed("""
+      own    1 ACGT-C 5
+      ref  245 ....A. 250
+      weak 245 ..T.A. 250
+      """)
+  })
+}
+
+test "a row takes the top row's start even if the top row begins with gaps" with scenarios {
+  with_tool(() => {
+    file = "ref  -3 --GTACGT 3\nlong    AC......\nweak    --....A.\n"
+    expect run_command("pick - --reference long", input: file) == printed("""
+      Reference: long, positions -3 to 5
+      Picked: 2 positions
+
+      position  -3  4
+      long      A   G
+      ref       -   G
+      weak      -   A
+      """)
+  })
+}
+
+test "a wholly deleted gene may have the top row's counts, and has no positions" with scenarios {
+  with_tool(() => {
+    wrapped = "ref 245 ACGTAC 250\ndel 245 ------ 244\n\nref 251 GG 252\ndel 244 -- 244\n"
+    expect run_command("diff -", input: wrapped) == printed("""
+      Reference: ref, positions 245 to 252
+
+      del: 0 substitutions, 0 insertions, 1 deletion, 0 matches
+        deletion      245_252delACGTACGG
+      """)
+
+    file = "ref  245 ACGTAC 250\nweak     ..T...\ndel  245 ------ 244\n"
+    expect run_command("draw - --reference del", input: file) == printed("""
+      del      ------
+      ref  245 ACGTAC 250
+      weak 245 ACTTAC 250
+      """)
+  })
+}
+
+test "a row of only gaps doesn't take the top row's start as the reference" with scenarios {
+  with_tool(() => {
+    file = "ref 245 AC 246\ndel     --\n"
+    expect run_command("diff - --reference del", input: file) == printed("""
+      Reference: del, positions none
+
+      ref: 0 substitutions, 1 insertion, 0 deletions, 0 matches
+        insertion     -1_1insAC
+      """)
+    expect run_command("pick - --reference del", input: file) == printed("""
+      Reference: del, positions none
+      Picked: 1 position
+
+      position  -1.1
+      del       -
+      ref       A
+      """)
+  })
+}
+
+test "a count that disagrees with the top row's start is refused at its line" with scenarios {
+  with_tool(() => {
+    top = "ref  245 ACGTAC 250\n"
+    expect run_command("check -", input: "{top}null     ....-. 249\nweak     ..T... 6\n")
+      == refused(1, "line 3: weak is printed as ending at 6, but ends at 250")
+    expect run_command("check -", input: "{top}del  245 ------ 244\ngone 245 ------ 250\n")
+      == refused(1, "line 3: gone is printed as ending at 250, but ends at 244")
+  })
+}
