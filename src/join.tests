@@ -87,21 +87,25 @@ fn numbers_of(layout: Layout) -> List<(Int, Number)> {
   numbers
 }
 
-// The first line whose count is wrong, or else whose ruler is, when only this row can be at fault.
-fn line_at_fault(layout: Layout, row: Int) -> Int? {
-  numbers = numbers_of(layout).filter(((_, number)) => number.row == row)
-  var start = 1
-  if numbers.first_where(((_, number)) => number.sets_start) is some((line_number, number)) {
-    start = number.value
-    if start == 0 or start.abs() > 1_000_000_000_000_000_000 { return line_number }
+// The first line with a wrong count, in the first row that has one, or else with a wrong ruler.
+fn line_at_fault(layout: Layout) -> Int? {
+  numbers = numbers_of(layout)
+  var starts = Map<Int, Int>()
+  for (line_number, number) in numbers {
+    if not number.sets_start { continue }
+    if number.value == 0 or number.value.abs() > 1_000_000_000_000_000_000 { return line_number }
+    starts[number.row] = number.value
   }
 
   wrong = numbers.filter(((_, number)) => {
+    start = starts.get(number.row) else starts.get(0) else 1
     not (number.may_be_zero and number.value == 0)
       and not number.letters.any(count => nth_position(start, count) == number.value)
   })
 
-  wrong.min_by(((line_number, number)) => (number.is_on_ruler, line_number)).map(found => found.0)
+  wrong
+    .min_by(((line_number, number)) => (number.is_on_ruler, number.row, line_number))
+    .map(found => found.0)
 }
 
 fn refused_line(file: Str) -> Int? {
@@ -123,12 +127,27 @@ test "any one wrong count or ruler number is refused at its line" (seed: u64) {
       // A changed start can only be caught where another number disagrees with it, and a line of
       // gaps has several right counts.
       refused = refused_line(changed.file())
-      expect refused == line_at_fault(changed, number.row)
+      expect refused == line_at_fault(changed)
       if not number.sets_start and number.letters.size == 1 and not number.may_be_zero {
         expect refused == index + 1
       }
     }
   }
+}
+
+test "leaving out a first count that equals the top row's start changes nothing" (seed: u64) {
+  var rng = random.new(seed)
+  sample = samples.any_sample(edit rng)
+  var layout = samples.any_layout(edit rng, sample)
+  original = read_alignment(layout.file())
+  for edit line in layout.lines {
+    line.retain(word => {
+      :number(number) = word else return true
+      not (number.row > 0 and number.sets_start and number.value == sample.rows[0].start)
+    })
+  }
+
+  expect read_alignment(layout.file()) == original
 }
 
 // Every character that Unicode calls a space, other than the ordinary one.

@@ -49,9 +49,15 @@ pub fn any_sample(edit rng: Rng) -> Sample {
       }
     }
 
+    var start = starts[rng.below(starts.size)]
+    if not rows.is_empty() and one_in(edit rng, 2) { start = rows[0].start }
+
     // A row of gaps has no first letter to number.
-    start = if ungapped(symbols).is_empty() { 1 } else { starts[rng.below(starts.size)] }
-    rows.push(Sequence { name, start, symbols })
+    rows.push(Sequence {
+      name,
+      start: if ungapped(symbols).is_empty() { 1 } else { start },
+      symbols,
+    })
   }
 
   var spans = List<Span>()
@@ -100,7 +106,11 @@ pub fn Layout.file(self) -> Text {
 fn printed(edit rng: Rng, number: Number, sample: Sample) -> Word {
   count = number.letters[rng.below(number.letters.size)]
   is_zero = number.may_be_zero and one_in(edit rng, 2)
-  value = if is_zero { 0 } else { nth_position(sample.rows[number.row].start, count) }
+
+  // A row of gaps is counted as though it started where the top row does.
+  row = sample.rows[number.row]
+  start = if ungapped(row.symbols).is_empty() { sample.rows[0].start } else { row.start }
+  value = if is_zero { 0 } else { nth_position(start, count) }
   :number(Number { ..number, value })
 }
 
@@ -121,7 +131,8 @@ fn row_line(edit rng: Rng, sample: Sample, row: Int, cut: Cut) -> (List<Word>, L
 
   var words: List<Word> = [:text(name + (if one_in(edit rng, 2) { "\t" } else { "   " }))]
   var offset = 8
-  if (left.sets_start and start != 1) or not one_in(edit rng, 3) {
+  unprinted_start = if row == 0 { 1 } else { sample.rows[0].start }
+  if (left.sets_start and start != unprinted_start) or not one_in(edit rng, 3) {
     words.append([printed(edit rng, left, sample), :text(" ")])
     offset += cut.room + 1
   }
