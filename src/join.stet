@@ -291,17 +291,31 @@ spec fn is_gathered(rows: [List<Piece>], blocks: [Block]) -> Bool {
     }
 }
 
+// Whether a row's numbering fits its line for the columns `first..end`. If no count is before its
+// first letter, the top row starts at 1, and any other row where the top row does.
+spec fn is_numbered(line: RowLine, row: Row, top: Row, first: Int, end: Int) -> Bool {
+  default_start = if row.name == top.name { 1 } else { Int(top.start) }
+  (earlier, own) = (row.cells[..first], row.cells[first..end])
+  if not has_letter(row.cells) {
+    return row.start == 1 and has_right_counts(line, default_start, earlier, own)
+  }
+
+  has_first_letter = has_letter(own) and not has_letter(earlier)
+  has_right_counts(line, row.start, earlier, own)
+    and if has_first_letter { row.start == (line.left_count else default_start) }
+}
+
 // Whether a line shows this row's name, cells and counts, from the column `first` on.
-spec fn shows(line: RowLine, block: Block, row: Row, first: Int) -> Bool {
+spec fn shows(line: RowLine, block: Block, row: Row, top: Row, first: Int) -> Bool {
   end = first + line.marks.size
   line.name == row.name
     and 0 <= first
     and end <= row.cells.size
     and spells_out(row.cells[first..end], line, block)
-    and has_right_counts(line, row.start, row.cells[..first], row.cells[first..end])
+    and is_numbered(line, row, top, first, end)
 }
 
-// Whether the rows are just what the blocks show, and every count is right.
+// Whether the rows are just what the blocks show, and every count and start is right.
 spec fn agree(blocks: [Block], rows: [Row]) -> Bool {
   rows.size > 0
     and (every row in rows { row.cells.size == total_width(blocks) })
@@ -310,12 +324,12 @@ spec fn agree(blocks: [Block], rows: [Row]) -> Bool {
     })
     and every at, block in blocks {
       first = total_width(blocks[..at])
-      shows(block.rows[0], block, rows[0], first)
+      shows(block.rows[0], block, rows[0], rows[0], first)
         and (every line in block.rows {
-          any row in rows { shows(line, block, row, first) }
+          any row in rows { shows(line, block, row, rows[0], first) }
         })
         and every row in rows {
-          any line in block.rows { shows(line, block, row, first) }
+          any line in block.rows { shows(line, block, row, rows[0], first) }
         }
     }
 }

@@ -22,7 +22,7 @@ proof fn joined_rows_agree(rows: [Row], gathered: [List<Piece>], blocks: [Block]
 
   prove every index, row in rows {
     every at, block in blocks {
-      shows(gathered[index][at].line, block, row, total_width(blocks[..at]))
+      shows(gathered[index][at].line, block, row, rows[0], total_width(blocks[..at]))
     }
   }
 }
