@@ -9,7 +9,7 @@ test "only a match is drawn as a dot" {
 }
 
 test "a line of gaps has no counts" {
-  expect redrawn("top -2 ACGT\nb --..", 2)
+  expect redrawn("top -2 ACGT\nb 1 --..", 2)
     == "top -2 AC -1\nb      --\n\ntop  1 GT 2\nb    1 .. 2\n"
 }
 

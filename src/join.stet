@@ -99,10 +99,14 @@ spec fn has_letter(row: [Cell]) -> Bool {
   any cell in row { cell != :gap }
 }
 
-// Where a row starts, if the count on the left of its first letter is believed.
-spec fn printed_start(pieces: [Piece]) -> Int {
-  index = pieces.find_where(piece => has_letter(piece.cells)) else return 1
-  pieces[index].line.left_count else 1
+// Where a row's counts start from, if the one on the left of its first letter is believed.
+spec fn printed_start(pieces: [Piece], default_start: Int) -> Int {
+  index = pieces.find_where(piece => has_letter(piece.cells)) else return default_start
+  pieces[index].line.left_count else default_start
+}
+
+spec fn row_start(pieces: [Piece], default_start: Int) -> Int {
+  if has_letter(joined(pieces)) { printed_start(pieces, default_start) } else { 1 }
 }
 
 // Whether the counts on a line are right, if it holds `own` and its row's earlier lines `earlier`.
@@ -119,9 +123,9 @@ spec fn has_right_counts(line: RowLine, start: Int, earlier: [Cell], own: [Cell]
 }
 
 // Whether a row's piece at this index has a count that's wrong, or that no row can start at.
-spec fn is_at_fault(pieces: [Piece], index: Int) -> Bool {
+spec fn is_at_fault(pieces: [Piece], default_start: Int, index: Int) -> Bool {
   if not (0 <= index < pieces.size) { return false }
-  start = printed_start(pieces)
+  start = printed_start(pieces, default_start)
   if not numbering.is_start(start) {
     return pieces.find_where(piece => has_letter(piece.cells)) == index
   }
@@ -130,20 +134,21 @@ spec fn is_at_fault(pieces: [Piece], index: Int) -> Bool {
 }
 
 // Whether a refusal names one of the row's lines that's at fault.
-spec fn blames(refused: InvalidFile, pieces: [Piece]) -> Bool {
+spec fn blames(refused: InvalidFile, pieces: [Piece], default_start: Int) -> Bool {
   any index, piece in pieces {
-    is_at_fault(pieces, index) and piece.line.line_number == refused.line_number
+    is_at_fault(pieces, default_start, index) and piece.line.line_number == refused.line_number
   }
 }
 
 // The count on the left of a row's first letter says where its numbering starts.
-fn find_start(pieces: [Piece]) -> Start {
-  claim succeeds == numbering.is_start(printed_start(pieces))
-  claim if succeeds { result == printed_start(pieces) }
-  claim if fails InvalidFile(refused) { blames(refused, pieces) }
+fn find_start(pieces: [Piece], default_start: Start) -> Start {
+  claim succeeds == numbering.is_start(printed_start(pieces, default_start))
+  claim if succeeds { result == printed_start(pieces, default_start) }
+  claim if fails InvalidFile(refused) { blames(refused, pieces, default_start) }
 
-  first = pieces.first_where(piece => piece.cells.any(cell => cell.is_letter())) else return 1
-  count = first.line.left_count else return 1
+  first =
+    pieces.first_where(piece => piece.cells.any(cell => cell.is_letter())) else return default_start
+  count = first.line.left_count else return default_start
   Start.of(count) else fail refusal(first.line, "a row can't start at position {count}")
 }
 
@@ -174,19 +179,17 @@ fn check_counts(line: RowLine, start: Start, before: Size, added: Size) {
   }
 }
 
-fn join_row(name: Str, pieces: [Piece]) -> Row {
-  claim succeeds == every index in 0..pieces.size { not is_at_fault(pieces, index) }
-  claim if succeeds {
-    result.name == name and result.start == printed_start(pieces) and result.cells == joined(pieces)
-  }
+fn join_row(name: Str, pieces: [Piece], default_start: Start) -> Row {
+  claim succeeds == every index in 0..pieces.size { not is_at_fault(pieces, default_start, index) }
+  claim if succeeds { result.name == name and result.cells == joined(pieces) }
+  claim if succeeds { result.start == row_start(pieces, default_start) }
+  claim if fails InvalidFile(refused) { blames(refused, pieces, default_start) }
 
-  claim if fails InvalidFile(refused) { blames(refused, pieces) }
-
-  var row = Row { name, start: find_start(pieces), cells: [] }, before: Size = 0
+  var row = Row { name, start: find_start(pieces, default_start), cells: [] }, before: Size = 0
   for index, piece in pieces {
-    invariant row.name == name and row.start == printed_start(pieces)
+    invariant row.name == name and row.start == printed_start(pieces, default_start)
     invariant row.cells == joined(pieces[..index]) and before == without_gaps(row.cells).size
-    invariant every done in 0..index { not is_at_fault(pieces, done) }
+    invariant every done in 0..index { not is_at_fault(pieces, default_start, done) }
 
     added = cells.letter_count(piece.cells)
     check_counts(piece.line, row.start, before, added)
@@ -195,6 +198,8 @@ fn join_row(name: Str, pieces: [Piece]) -> Row {
     before += added
   }
 
+  // A row of gaps has no positions of its own, and no count for `draw` to keep a start in.
+  if before == 0 { row.start = 1 }
   row
 }
 
@@ -335,12 +340,12 @@ spec fn agree(blocks: [Block], rows: [Row]) -> Bool {
 }
 
 // Whether a row is these pieces end to end, and none of them is at fault.
-spec fn is_joined(row: Row, pieces: [Piece]) -> Bool {
+spec fn is_joined(row: Row, pieces: [Piece], default_start: Int) -> Bool {
   pieces.size > 0
     and row.name == pieces[0].line.name
-    and row.start == printed_start(pieces)
+    and row.start == row_start(pieces, default_start)
     and row.cells == joined(pieces)
-    and every index in 0..pieces.size { not is_at_fault(pieces, index) }
+    and every index in 0..pieces.size { not is_at_fault(pieces, default_start, index) }
 }
 
 fn join_rows(blocks: [Block]) -> List<Row> {
@@ -349,11 +354,12 @@ fn join_rows(blocks: [Block]) -> List<Row> {
 
   // If the blocks fit together, only a wrong count is refused, and at its own line.
   claim if gather(blocks) returns gathered and fails InvalidFile(refused) {
-    any pieces in gathered { blames(refused, pieces) }
+    any pieces in gathered { blames(refused, pieces, printed_start(gathered[0], 1)) }
   }
 
   gathered = gather(blocks)
-  rows = gathered.map(pieces => join_row(pieces[0].line.name, pieces))
+  top_start = find_start(gathered[0], 1)
+  rows = gathered.map(pieces => join_row(pieces[0].line.name, pieces, top_start))
   proof joined_rows_agree(rows, gathered, blocks)
   rows
 }
