@@ -15,8 +15,9 @@ SPEC.md gives no file format, so README.md defines one. These choices most need 
 - **Should a row's first count be confirmed by something?** It's believed. If `ref 254 ACGT` is a
   slip for 245 and the row has no other count or ruler, `check` passes and every position is 9 out.
   The alternative is to ask for a second number.
-- **Should a row without counts take the top row's start?** It starts at 1, so with `--reference`
-  on that row, 247 may become 3. So does a row of only gaps, and `del 245 ---- 244` is refused.
+- **Should a count on a line of gaps set the start of a row whose letters come in a later block?**
+  It doesn't, since it may be the next position, the one before or 0. So under a top row at 245,
+  `own 1 ----` is refused unless the line with that row's first letter has the 1 too.
 - **Can a name have two words, or start with `#`?** No. In `weak D ..T.` the D is read as a letter.
   If every row is like that and there are no counts, each position is 1 too high, with no warning.
   A row named `#12` is a comment, and is left out of the answers.
@@ -36,6 +37,9 @@ SPEC.md gives no file format, so README.md defines one. These choices most need 
 5. The picked positions tell apart every two variants that can be told apart, and I'm told of
    those that can't.
 6. A file whose printed counts disagree with its letters is refused, with the line at fault.
+7. Leaving out a lower row's first count, where it equals the top row's start, changes no answer.
+8. A redrawn file gives every row the positions that it had, whichever row is put on top. Files that
+   `draw` has already written read as before.
 
 ## Other rules
 - Letters may be in either case, and are printed in capitals. U and amino acids are refused.
@@ -44,9 +48,12 @@ SPEC.md gives no file format, so README.md defines one. These choices most need 
 - Only the first mistake that's found in a file is reported, and nothing is printed before it.
 - A row's first position is at most 10^18 from zero.
 - The count before a row's first letter is believed. If that's the wrong one, the line that's named
-  has another count or a ruler that disagrees with it, and if none does, the file is accepted.
+  has another count or a ruler that disagrees with it. For the top row's, that may be a line of a
+  row that takes its start from there.
 - A line of only gaps may have its row's latest position on either side, or 0 if the row hasn't
   begun, or its next position on the left. `draw` prints no counts on such a line.
+- A top row of only gaps starts at 1, whatever its counts say. With any row of only gaps as the
+  reference, the other rows' letters come between -1 and 1.
 - On a ruler, one dash before a number is a minus sign, and two or more are the ruler's line. A
   number that spans several `|` labels the last.
 - A square bracket may stand on the space just outside its region's end.
