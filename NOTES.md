@@ -1,30 +1,9 @@
 # Notes
 
 ## Open questions
-SPEC.md gives no file format, so README.md defines one. These choices most need the laboratory's eye:
-
-- **Is a dash at either end of a row a deletion?** It's taken as one. Write a stretch that was never
-  sequenced with unknown letters.
-- **Whose letters does a count beside a row number?** That row's own, without its gaps. Only rulers
-  number the top row.
-- **Should an insertion or a deletion in a repeat be moved to the repeat's last copy, as HGVS
-  asks?** It isn't. The file's alignment is trusted, and a difference is named where it's drawn.
-- **Does an unknown letter differ from a gap?** Not by itself. An insertion or a deletion is listed
-  as unknown unless at least one of its letters is known.
-- **Do ambiguity codes say anything?** No. R (A or G) is as unknown as N, even against a C.
-- **Should a row's first count be confirmed by something?** It's believed. If `ref 254 ACGT` is a
-  slip for 245 and the row has no other count or ruler, `check` passes and every position is 9 out.
-  The alternative is to ask for a second number.
 - **Should a count on a line of gaps set the start of a row whose letters come in a later block?**
   It doesn't, since it may be the next position, the one before or 0. So under a top row at 245,
   `own 1 ----` is refused unless the line with that row's first letter has the 1 too.
-- **Can a name have two words, or start with `#`?** No. In `weak D ..T.` the D is read as a letter.
-  If every row is like that and there are no counts, each position is 1 too high, with no warning.
-  A row named `#12` is a comment, and is left out of the answers.
-- **Is the dash in `[RhD-]` part of the label?** It's dropped as filler, like the one in `[exon-]`.
-  So is the minus sign in `[-35 box---]`. Spaces around the label keep both.
-- **Should `pick` use a column where rows may differ only in how their gaps are drawn?** It does.
-  It warns of `CA-T` and `C-AT`, but not of `CA-TN` and `C-ATN`, which may be the same sequence too.
 
 ## Rules that must always hold
 1. A difference is named by its true reference position: gaps in the reference never advance the
@@ -43,6 +22,11 @@ SPEC.md gives no file format, so README.md defines one. These choices most need 
 
 ## Other rules
 - Letters may be in either case, and are printed in capitals. U and amino acids are refused.
+- An ambiguity code in a row says nothing: R (A or G) is as unknown as N, even against a C.
+- An unknown letter doesn't differ from a gap by itself. An insertion or a deletion is listed as
+  unknown unless at least one of its letters is known.
+- A difference is named where it's drawn, even in a repeat, where HGVS would move it to the last
+  copy.
 - A file has to be UTF-8, with no control characters. A tab moves to the next multiple of 8.
 - Outside a comment, a no-break space or any other special space is refused.
 - Only the first mistake that's found in a file is reported, and nothing is printed before it.
@@ -59,7 +43,7 @@ SPEC.md gives no file format, so README.md defines one. These choices most need 
 - A square bracket may stand on the space just outside its region's end.
 - Dashes and `=` around a label are dropped if they touch a bracket or stand alone. One dash before
   a number is kept as a minus sign, as in `[-35 box]`, unless filler touches the label's other end
-  too, as in `[-7-]`.
+  too, as in `[-7-]` or `[-35 box---]`.
 - Where a region spans blocks, the line's edge counts as a bracket, so `[--exon 7--` is `exon 7`.
   That's not so if the label has a space on either side, so `[== D--` is `D--`.
 - Regions may overlap, unless they have the same label.
@@ -68,6 +52,7 @@ SPEC.md gives no file format, so README.md defines one. These choices most need 
 - A difference is in every region that it shares a column with.
 - `pick` takes the column that separates the most pairs that are still together, and the leftmost
   of equals. A gap differs from a known letter. Rows that can't be told apart don't make it fail.
+- `pick` may use any column, even one where rows differ only in how their gaps are drawn.
 - `diff` and `pick` point out rows that spell the same sequence with their gaps in other places.
   They never say so of a row that has an unknown letter anywhere.
 - `draw` wraps at 60 columns by default. It moves the reference to the top and keeps the other rows
