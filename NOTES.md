@@ -36,8 +36,8 @@
   row that takes its start from there.
 - A line of only gaps may have its row's latest position on either side, or 0 if the row hasn't
   begun, or its next position on the left. `draw` prints no counts on such a line.
-- A top row of only gaps starts at 1, whatever its counts say. With any row of only gaps as the
-  reference, the other rows' letters come between -1 and 1.
+- A top row of only gaps starts at 1, so `del 245 ---- 244` is refused there. With any row of only
+  gaps as the reference, the other rows' letters come between -1 and 1.
 - On a ruler, one dash before a number is a minus sign, and two or more are the ruler's line. A
   number that spans several `|` labels the last.
 - A square bracket may stand on the space just outside its region's end.
