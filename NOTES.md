@@ -1,9 +1,11 @@
 # Notes
 
 ## Open questions
-- **Should a count on a line of gaps set the start of a row whose letters come in a later block?**
-  It doesn't, since it may be the next position, the one before or 0. So under a top row at 245,
-  `own 1 ----` is refused unless the line with that row's first letter has the 1 too.
+- **Could a row of only gaps and unknown letters be a deleted gene?** `type` says no, though each
+  unknown letter may stand for a gap. So `ref` + `--N--` is ruled out by a plain A at 1, where
+  `ref` + `-----` fits. A row of only unknown letters fits either way.
+- **Among the nearest lines, should those with no unknown letter come first?** They don't, since
+  none of them is matching. They all go in the order of the rows.
 
 ## Rules that must always hold
 1. A difference is named by its true reference position: gaps in the reference never advance the
@@ -19,6 +21,9 @@
 7. Leaving out a lower row's first count, where it equals the top row's start, changes no answer.
 8. A redrawn file gives every row the positions that it had, whichever row is put on top. Files that
    `draw` has already written read as before.
+9. `type` lists every pair that fits a sample, and no other is listed as fitting.
+10. An unknown letter never makes a pair matching, rules one out or tells two apart.
+11. Changing the reference, with the positions renamed to suit, changes no sample's pairs.
 
 ## Other rules
 - Letters may be in either case, and are printed in capitals. U and amino acids are refused.
@@ -36,6 +41,8 @@
   row that takes its start from there.
 - A line of only gaps may have its row's latest position on either side, or 0 if the row hasn't
   begun, or its next position on the left. `draw` prints no counts on such a line.
+- A count on a line of gaps sets no start. Under a top row at 245, `own 1 ----` is refused unless
+  the line with that row's first letter has the 1 too.
 - A top row of only gaps starts at 1, so `del 245 ---- 244` is refused there. With any row of only
   gaps as the reference, the other rows' letters come between -1 and 1.
 - On a ruler, one dash before a number is a minus sign, and two or more are the ruler's line. A
@@ -58,3 +65,11 @@
 - `draw` wraps at 60 columns by default. It moves the reference to the top and keeps the other rows
   in order, gathers comments at the top, and draws a new ruler at every tenth position that has
   room for its number. Only a match is drawn as a dot.
+- The samples are held to the same rules on UTF-8, control characters and special spaces. They have
+  no comments, so `#12` is a name there.
+- In the samples, `position`, the positions and the names are compared exactly as they're spelled,
+  so `0251` is no position. Blank lines count in line numbers, and a file of nothing else is refused
+  at line 1. One with positions and no samples gets just the heading.
+- `type` reports a mistake in FILE, or a `--reference` that names no row, before it reads SAMPLES.
+- A deleted gene is judged as a second copy of its partner even where that has an unknown letter, so
+  the two may fit a call of two different values there.
