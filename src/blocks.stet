@@ -62,7 +62,11 @@ fn expand_tabs(line: Str) -> Text {
 
 fn is_comment(line: Str) -> Bool { line.trim_start().starts_with("#") }
 
-fn clean_line(raw: [u8], line_number: Int) -> Text {
+pub fn raw_lines(file: [u8]) -> List<[u8]> {
+  (file.strip_prefix("\u{feff}") else file).split('\n').list()
+}
+
+pub fn clean_line(raw: [u8], line_number: Int, has_comments: Bool) -> Text {
   text = raw.utf8() else fail InvalidFile { line_number, reason: "the line isn't UTF-8" }
   line = expand_tabs(text.trim_end())
   for char in line.chars {
@@ -73,7 +77,7 @@ fn clean_line(raw: [u8], line_number: Int) -> Text {
 
     // A no-break space may have been meant to part two words or to join them, and a wrong guess
     // would move every position.
-    if char != ' ' and char.is_space() and not is_comment(line) {
+    if char != ' ' and char.is_space() and not (has_comments and is_comment(line)) {
       code = Int(char).hex(4).upper_ascii()
       fail InvalidFile {
         line_number,
@@ -162,9 +166,9 @@ fn finish_block(take partial: PartialBlock, edit blocks: List<Block>) {
 
 pub fn read_page(file: [u8]) -> Page {
   var comments = List<Text>(), blocks = List<Block>(), partial = PartialBlock {}
-  for index, raw in (file.strip_prefix("\u{feff}") else file).split('\n').list() {
+  for index, raw in raw_lines(file) {
     line_number = index + 1
-    line = clean_line(raw, line_number)
+    line = clean_line(raw, line_number, has_comments: true)
     if line.is_empty() {
       finish_block(replace(edit partial, PartialBlock {}), edit blocks)
     } else if is_comment(line) {

@@ -1,0 +1,73 @@
+// Reads the samples: a line of positions, and then a name and its calls on each line.
+import ./blocks { InvalidFile }
+import ./calls { Call }
+
+pub data Called { column: Size, call: Call }
+
+// The calls go from left to right, and leave out the positions that weren't called.
+pub data Donor { name: Text, calls: List<Called> }
+
+fn read_columns(words: [Str], column_names: [Text], line_number: Int) -> List<Size> {
+  if words[0] != "position" or words.size < 2 {
+    fail InvalidFile { line_number, reason: "expected the word position and one or more positions" }
+  }
+
+  var by_name = Map<Str, Size>(), columns = Set<Size>()
+  for column, name in column_names { by_name[name] = column }
+  for word in words[1..] {
+    column = by_name.get(word)
+      else fail InvalidFile { line_number, reason: "the reference has no position {word}" }
+
+    if columns.has(column) {
+      fail InvalidFile { line_number, reason: "{word} is listed twice" }
+    }
+
+    columns.add(column)
+  }
+
+  columns.keys()
+}
+
+fn read_donor(words: [Str], columns: [Size], line_number: Int) -> Donor {
+  name = words[0]
+  if words.size - 1 != columns.size {
+    found = (words.size - 1).with_noun("call")
+    fail InvalidFile {
+      line_number,
+      reason: "{name} has {found} for {columns.size.with_noun("position")}",
+    }
+  }
+
+  var called = List<Called>()
+  for index, word in words[1..] {
+    if word is "N" | "n" | "?" { continue }
+    call = Call.from_word(word) else fail InvalidFile { line_number, reason: "{word} isn't a call" }
+    called.push(Called { column: columns[index], call })
+  }
+
+  Donor { name, calls: called.sorted_by(each => each.column) }
+}
+
+pub fn read_donors(file: [u8], column_names: [Text]) -> List<Donor> {
+  var columns = List<Size>(), donors = List<Donor>(), names = Set<Text>()
+  for index, raw in blocks.raw_lines(file) {
+    line_number = index + 1
+    line = blocks.clean_line(raw, line_number, has_comments: false)
+    words = line.words().list()
+    if words.is_empty() { continue }
+    if columns.is_empty() {
+      columns = read_columns(words, column_names, line_number)
+    } else if names.has(words[0]) {
+      fail InvalidFile { line_number, reason: "{words[0]} is listed twice" }
+    } else {
+      names.add(words[0])
+      donors.push(read_donor(words, columns, line_number))
+    }
+  }
+
+  if columns.is_empty() {
+    fail InvalidFile { line_number: 1, reason: "the file has no positions" }
+  }
+
+  donors
+}

@@ -1,0 +1,49 @@
+const names: List<Text> = ["-1", "1", "1.1", "2"]
+
+fn refusal_of(file: [u8]) -> Text {
+  _ = read_donors(file, names) catch e { return "{e.line_number}: {e.reason}" }
+  "accepted"
+}
+
+test "calls are put in the columns' order, without those that weren't made" {
+  file = "\u{feff}\n position\t2  -1 1.1\r\n \t\r\n#12 y ? -/A\n\tposition N\tn ?"
+  expect read_donors(file, names) == [
+    Donor {
+      name: "#12",
+      calls: [
+        Called { column: 2, call: Call { one: :gap, other: :a } },
+        Called { column: 3, call: Call { one: :c, other: :t } },
+      ],
+    },
+    Donor { name: "position", calls: [] },
+  ]
+  expect read_donors("position 1\n", names) == []
+}
+
+test "the first line has to be the word position and some positions" {
+  expect refusal_of(each("", "\n \n")) == "1: the file has no positions"
+  expect refusal_of("\n{each("position", "Position 1", "d1 A", "# note\nposition 1")}")
+    == "2: expected the word position and one or more positions"
+  expect refusal_of("position 1 2 1") == "1: 1 is listed twice"
+}
+
+test "a position has to be spelled as pick spells it" {
+  name = each("0", "3", "01", "+1", "1.0", "1.2", "1.10", "1.")
+  expect refusal_of("position 2 {name}") == "1: the reference has no position {name}"
+}
+
+test "a bad sample is refused at its line" {
+  top = "position 1 2\nd1 N N\n\n"
+  expect refusal_of("{top}d1 A C") == "4: d1 is listed twice"
+  expect refusal_of("{top}d2") == "4: d2 has 0 calls for 2 positions"
+  expect refusal_of("{top}d2 A") == "4: d2 has 1 call for 2 positions"
+  expect refusal_of("{top}d2 A C N") == "4: d2 has 3 calls for 2 positions"
+  expect refusal_of("{top}d2 A C/N\nd3") == "4: C/N isn't a call"
+}
+
+test "the samples have to be plain text, even on a line that starts with #" {
+  expect refusal_of(concat(["position 1\nd", [0xff], " A"])) == "2: the line isn't UTF-8"
+  expect refusal_of("position 1\nd\u{1b} A") == "2: the line has a control character"
+  expect refusal_of("position 1\n{each("d", "#")}1\u{a0}C A")
+    == "2: the line has U+00A0 in place of an ordinary space"
+}
