@@ -1,7 +1,9 @@
 import ./alignment { Alignment }
+import ./calls { Call }
 import ./cells { Cell }
 import ./join
 import ./samples { Sample, Sequence, Span }
+import ./sheet { Called }
 
 // Why a file is refused, as "LINE: REASON".
 pub fn refusal_of(file: [u8]) -> Text {
@@ -11,6 +13,17 @@ pub fn refusal_of(file: [u8]) -> Text {
 
 pub fn cells_of(text: Str) -> List<Cell> {
   text.char_list().map(symbol => Cell.from_symbol(symbol) else panic("not a cell"))
+}
+
+// Takes a word for each column, which is ? if it's uncalled.
+pub fn calls_of(words: Str) -> List<Called> {
+  var called = List<Called>()
+  for column, word in words.words().list() {
+    if word == "?" { continue }
+    called.push(Called { column, call: Call.from_word(word) else panic("not a call") })
+  }
+
+  called
 }
 
 pub fn sample_of(alignment: Alignment) -> Sample {
