@@ -4,14 +4,17 @@ import system
 import ./alignment { Alignment }
 import ./draw
 import ./join
+import ./numbering
 import ./report
+import ./sheet
 
-// Compares gene variants that are aligned in stacked blocks. A FILE of - is standard input.
+// Compares gene variants that are aligned in stacked blocks. A file of - is standard input.
 type Command =
-  | check(file: cli.FileOrDash)            // check the printed counts, and list the rows
+  | check(file: cli.FileOrDash)  // check the printed counts, and list the rows
   | diff(file: cli.FileOrDash, Comparing)  // list each variant's differences from the reference
-  | draw(file: cli.FileOrDash, Drawing)    // draw the blocks again
+  | draw(file: cli.FileOrDash, Drawing)  // draw the blocks again
   | pick(file: cli.FileOrDash, Comparing)  // pick a few positions that tell the variants apart
+  | type(file: cli.FileOrDash, samples: cli.FileOrDash, Comparing)  // list the pairs that fit calls
 
 data Comparing {
   reference: Text?,  // the row that gives the positions, in place of the top one
@@ -31,11 +34,20 @@ type Failure { exit_code: u8, message: LogLine }
 const invalid_file: u8 = 1
 const cannot_run: u8 = 2
 
-fn load(path: Path?, reference: Text?) -> Alignment {
-  contents = io.reader_or_stdin(path).read_all() catch e {
+fn read_file(path: Path?) -> List<u8> {
+  io.reader_or_stdin(path).read_all() catch e {
     fail Failure { exit_code: cannot_run, message: "genestack: {e}" }
   }
+}
 
+fn print(text: Str) {
+  io.write_stdout(text) catch e {
+    fail Failure { exit_code: cannot_run, message: "genestack: the output is incomplete: {e}" }
+  }
+}
+
+fn load(path: Path?, reference: Text?) -> Alignment {
+  contents = read_file(path)
   var alignment = join.read_alignment(contents) catch e {
     reason = system.unquoted_line(e.reason)
     fail Failure { exit_code: invalid_file, message: "genestack: line {e.line_number}: {reason}" }
@@ -48,21 +60,42 @@ fn load(path: Path?, reference: Text?) -> Alignment {
   alignment
 }
 
-fn answer(command: Command) -> Text {
+fn type_samples(path: Path?, samples_path: Path?, reference: Text?) {
+  if path is none and samples_path is none {
+    fail Failure { exit_code: cannot_run, message: "genestack: FILE and SAMPLES can't both be -" }
+  }
+
+  alignment = load(path, reference)
+  top = alignment.reference()
+  names = numbering.column_names(top.start, top.cells)
+  contents = read_file(samples_path)
+  donors = sheet.read_donors(contents, names) catch e {
+    reason = system.unquoted_line(e.reason)
+    fail Failure {
+      exit_code: invalid_file,
+      message: "genestack: samples line {e.line_number}: {reason}",
+    }
+  }
+
+  // One sample may have a line for every two rows, so the answers aren't all kept in memory.
+  print(report.heading(top))
+  for donor in donors {
+    print("\n{report.typed_donor(alignment.rows, names, donor)}")
+  }
+}
+
+fn run(command: Command) {
   match command {
-    :check(file) => report.summary(load(file.path(), none))
-    :diff(file, options) => report.all_differences(load(file.path(), options.reference))
-    :draw(file, options) => draw.draw(load(file.path(), options.reference), options.width)
-    :pick(file, options) => report.picked_positions(load(file.path(), options.reference))
+    :check(file) => print(report.summary(load(file.path(), none)))
+    :diff(file, options) => print(report.all_differences(load(file.path(), options.reference)))
+    :draw(file, options) => print(draw.draw(load(file.path(), options.reference), options.width))
+    :pick(file, options) => print(report.picked_positions(load(file.path(), options.reference)))
+    :type(file, samples, options) => type_samples(file.path(), samples.path(), options.reference)
   }
 }
 
 fn main() -> u8 {
   command = cli.read<Command>("genestack") catch e { return cli.report(e) }
-  output = answer(command) catch e { return io.report(e.exit_code, e.message) }
-  io.write_stdout(output) catch e {
-    return io.report(cannot_run, "genestack: the output is incomplete: {e}")
-  }
-
+  run(command) catch e { return io.report(e.exit_code, e.message) }
   0
 }

@@ -1,5 +1,5 @@
 // These tests run the real main on a simulated machine.
-import server/scenarios { CommandResult, run_command }
+import server/scenarios { CommandResult, run_command, write_file }
 
 const sample = """
   # A sample with every part of the format.
@@ -322,5 +322,62 @@ test "a count that disagrees with the top row's start is refused at its line" wi
       == refused(1, "line 3: weak is printed as ending at 6, but ends at 250")
     expect run_command("check -", input: "{top}del  245 ------ 244\ngone 245 ------ 250\n")
       == refused(1, "line 3: gone is printed as ending at 250, but ends at 244")
+  })
+}
+
+const alleles = """
+  ref  245 ACGTGGTGAC CCCTT--GGC 262
+  weak     .......... ..T..--...
+  null     ......-... .....--...
+  long     .......... .....AG...
+  both     ......-... ..T..--...
+  """
+
+fn typed(genes: Str, calls: Str, options: Str = "") -> CommandResult {
+  write_file("genes", genes)
+  run_command("type genes - {options}", input: calls)
+}
+
+test "type lists the pairs that fit, or else the nearest" with scenarios {
+  with_tool(() => {
+    expect typed(alleles, "position 257 251\nd1 T T/-\nd2 A -\nd3 N ?") == printed("""
+      Reference: ref, positions 245 to 262
+
+      d1: 1 matching, 0 possible
+        weak + both
+
+      d2: 0 matching, 0 possible
+        No pair fits. The nearest are:
+        null + null  fails at 257
+        null + both  fails at 257
+        both + both  fails at 257
+
+      d3: no calls
+      """)
+    expect typed(alleles, "position 251") == printed("Reference: ref, positions 245 to 262")
+  })
+}
+
+test "a mistake in the samples exits with 1, and nothing is printed before it" with scenarios {
+  with_tool(() => {
+    expect typed(alleles, "position 251 259.3\ndonor1 T -\n")
+      == refused(1, "samples line 1: the reference has no position 259.3")
+    expect typed(alleles, "position 251 257\ndonor1 T C\n\ndonor2 T C/N\n")
+      == refused(1, "samples line 4: C/N isn't a call")
+  })
+}
+
+test "type checks FILE first, and either file may be standard input, but not both" with scenarios {
+  with_tool(() => {
+    write_file("calls", "position 2\nd1 C")
+    expect run_command("type - calls", input: "a AC")
+      == printed("Reference: a, positions 1 to 2\n\nd1: 1 matching, 0 possible\n  a + a")
+    expect run_command("type - {each("sample", "missing")}", input: "a AC 3")
+      == refused(1, "line 1: a is printed as ending at 3, but ends at 2")
+    expect run_command("type - -", input: "a AC 3")
+      == refused(2, "FILE and SAMPLES can't both be -")
+    expect run_command("type sample missing") == refused(2, "\"missing\": no such file or folder")
+    expect typed(alleles, "", "--reference four") == refused(2, "no row is named four")
+    expect run_command("type sample").exit_code == 2
   })
 }

@@ -5,6 +5,8 @@ import ./cells { Cell }
 import ./differences { Change, Kind }
 import ./numbering { position }
 import ./panel { Pair }
+import ./sheet { Donor }
+import ./typing { Group }
 
 fn span(row: Row) -> Text {
   count = cells.letter_count(row.cells)
@@ -23,7 +25,9 @@ pub fn summary(alignment: Alignment) -> Text {
     + unicode.format_table(lines, [:left, :left, :right, :right])
 }
 
-fn heading(reference: Row) -> Text { "Reference: {reference.name}, positions {span(reference)}\n" }
+pub fn heading(reference: Row) -> Text {
+  "Reference: {reference.name}, positions {span(reference)}\n"
+}
 
 fn gap_notice(reference: [Cell], variant: [Cell]) -> Text {
   claim result.is_empty() == not cells.differ_only_in_gaps(reference, variant)
@@ -118,4 +122,35 @@ pub fn picked_positions(alignment: Alignment) -> Text {
   text.add(pair_list("No position tells these apart:", picked.alike, rows))
   misaligned = panel.misaligned_pairs(grid)
   text + pair_list("These differ only in where their gaps are drawn:", misaligned, rows)
+}
+
+fn group_name(group: Group, rows: [Row]) -> Text {
+  names = group.rows.map(index => rows[index].name).join(" or ")
+  if group.rows.size > 1 { "({names})" } else { names }
+}
+
+fn position_list(title: Str, columns: [Size], column_names: [Text]) -> Text {
+  if columns.is_empty() { return "" }
+  "  {title} {columns.map(column => column_names[column][..]).join(", ")}"
+}
+
+pub fn typed_donor(rows: [Row], column_names: [Text], donor: Donor) -> Text {
+  if donor.calls.is_empty() { return "{donor.name}: no calls\n" }
+  typed = typing.type_sample(rows.map(row => row.cells), donor.calls)
+  names = typed.groups.map(group => group_name(group, rows))
+  matching = typed.pair_count(:matching)
+  possible = typed.pair_count(:possible)
+
+  var text = "{donor.name}: {matching.with_commas()} matching, {possible.with_commas()} possible\n"
+  if matching + possible == 0 { text.add("  No pair fits. The nearest are:\n") }
+  for verdict in typing.Verdict.all {
+    for line in typed.lines {
+      if line.verdict() != verdict { continue }
+      failed = position_list("fails at", line.failed, column_names)
+      unknown = position_list("unknown at", line.unknown, column_names)
+      text.add("  {names[line.one]} + {names[line.other]}{failed}{unknown}\n")
+    }
+  }
+
+  text
 }

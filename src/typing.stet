@@ -10,6 +10,14 @@ pub data Group { rows: List<Size>, is_deleted: Bool }
 // `unknown` are columns.
 pub data Line { one: Size, other: Size, failed: List<Size>, unknown: List<Size> }
 
+// These are in the order that lines are printed.
+pub type Verdict = matching | possible | nearest
+
+pub fn Line.verdict(self) -> Verdict {
+  if not @failed.is_empty() { return :nearest }
+  if @unknown.is_empty() { :matching } else { :possible }
+}
+
 // The lines are those that fail the fewest calls, so either all of them fit or none does.
 pub data Typing { groups: List<Group>, lines: List<Line> }
 
@@ -96,7 +104,11 @@ pub fn type_sample(rows: [List<Cell>], calls: [Called]) -> Typing {
 }
 
 // How many pairs of rows a line stands for.
-pub fn Typing.pair_count(self, line: Line) -> Int {
+fn Typing.line_size(self, line: Line) -> Int {
   size = @groups[line.one].rows.size
   if line.one == line.other { size * (size + 1) / 2 } else { size * @groups[line.other].rows.size }
+}
+
+pub fn Typing.pair_count(self, verdict: Verdict) -> Int {
+  @lines.sum(line => if line.verdict() == verdict { @line_size(line) } else { 0 })
 }

@@ -36,5 +36,6 @@ test "if no pair fits, the lines are those that fail the fewest calls" {
 
 test "a line counts each pair of its rows once" {
   typing = typed(["A", "A", "A", "N", "N"], "A")
-  expect typing.lines.map(line => typing.pair_count(line)) == [6, 6, 3]
+  expect typing.lines.map(line => typing.line_size(line)) == [6, 6, 3]
+  expect Verdict.all.map(verdict => typing.pair_count(verdict)) == [6, 9, 0]
 }
