@@ -1,5 +1,5 @@
 // What an assay finds at one position, and which two cells could have given it.
-import ./cells { Cell }
+import ./cells { Cell, tells_apart }
 
 pub type Value = Cell where it is :a | :c | :g | :t | :gap
 
@@ -32,4 +32,10 @@ pub fn could_be(cell: Cell, value: Value) -> Bool { cell.is_unknown or cell == v
 pub fn Call.fits(self, one: Cell, other: Cell) -> Bool {
   (could_be(one, @one) and could_be(other, @other))
     or (could_be(one, @other) and could_be(other, @one))
+}
+
+// Whether no call could fit both pairs of cells.
+pub fn tells_pairs_apart(pair: (Cell, Cell), other: (Cell, Cell)) -> Bool {
+  (tells_apart(pair.0, other.0) or tells_apart(pair.1, other.1))
+    and (tells_apart(pair.0, other.1) or tells_apart(pair.1, other.0))
 }

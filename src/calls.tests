@@ -27,3 +27,11 @@ test "an unknown letter may stand for any value, separately in each copy" {
   expect not call_of(each("A", "R", "-")).fits(:r, :c)
   expect call_of(each("C", "C/T", "-")).fits(:r, :r)
 }
+
+test "two pairs are told apart only if no call could fit both" {
+  expect tells_pairs_apart((:a, :a), (:a, :gap))
+  expect tells_pairs_apart((:a, :n), (:c, :g))
+  expect not tells_pairs_apart((:a, :c), (:c, :a))
+  expect not tells_pairs_apart((:a, :n), (:c, :n))
+  expect not tells_pairs_apart((:r, :r), (:c, :gap))
+}

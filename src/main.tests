@@ -381,3 +381,164 @@ test "type checks FILE first, and either file may be standard input, but not bot
     expect run_command("type sample").exit_code == 2
   })
 }
+
+test "type lists both phases of two calls, which no position tells apart" with scenarios {
+  with_tool(() => {
+    calls = """
+      position  251  257  259.1
+      donor1    T/-  C    -
+      donor2    -/t  Y    -/-
+      donor3    T    C/C  A
+      donor4    T    y    -/A
+      """
+    expect typed(alleles, calls) == printed("""
+      Reference: ref, positions 245 to 262
+
+      donor1: 1 matching, 0 possible
+        ref + null
+
+      donor2: 2 matching, 0 possible
+        ref + both
+        weak + null
+        No position tells these apart.
+
+      donor3: 1 matching, 0 possible
+        long + long
+
+      donor4: 1 matching, 0 possible
+        weak + long
+      """)
+  })
+}
+
+test "type groups the rows that the called positions don't tell apart" with scenarios {
+  with_tool(() => {
+    calls = "position\t257\t251\n\n#12\tC\tT\nd2\t?\t-\nd3\tN\t?\nd4\tT/C\tn\n"
+    expect typed(alleles, calls) == printed("""
+      Reference: ref, positions 245 to 262
+
+      #12: 3 matching, 0 possible
+        (ref or long) + (ref or long)
+        Test next: 259.1
+
+      d2: 3 matching, 0 possible
+        (null or both) + (null or both)
+        Test next: 257
+
+      d3: no calls
+
+      d4: 6 matching, 0 possible
+        (ref or null or long) + (weak or both)
+        Test next: 251
+      """)
+  })
+}
+
+test "a pair with an unknown letter at a called position is only possible" with scenarios {
+  with_tool(() => {
+    genes = "ref  -2 ACGTAC\npart    .N.R..\nalt     .T....\nfar     .?.N.G\ncut     .-....\n"
+    calls = "position 2 -1\nd1 T Y\nd2 T -\nd3 C/T C\nd4 ? A/T\n"
+    expect typed(genes, calls) == printed("""
+      Reference: ref, positions -2 to 4
+
+      d1: 1 matching, 7 possible
+        ref + alt
+        ref + (part or far)  unknown at -1, 2
+        (part or far) + (part or far)  unknown at -1, 2
+        (part or far) + alt  unknown at -1, 2
+        Test next: 4
+
+      d2: 1 matching, 5 possible
+        cut + cut
+        (part or far) + (part or far)  unknown at -1, 2
+        (part or far) + cut  unknown at -1, 2
+        Test next: 4
+
+      d3: 0 matching, 5 possible
+        ref + (part or far)  unknown at -1, 2
+        (part or far) + (part or far)  unknown at -1, 2
+        Test next: 4
+
+      d4: 0 matching, 5 possible
+        (part or far) + (part or far)  unknown at -1
+        (part or far) + alt  unknown at -1
+        Test next: 4
+      """)
+  })
+}
+
+test "a deleted gene is judged as a second copy of its partner" with scenarios {
+  with_tool(() => {
+    genes = "RHD  1 ACGTAC 6\ndel    ------\nweak   ..T...\nshort  ..-...\n"
+    calls = "position 3\nd1 G\nd2 K\nd3 -\nd4 G/-\n"
+    expect typed(genes, calls) == printed("""
+      Reference: RHD, positions 1 to 6
+
+      d1: 2 matching, 0 possible
+        RHD + RHD
+        RHD + del
+        No position tells these apart.
+
+      d2: 1 matching, 0 possible
+        RHD + weak
+
+      d3: 3 matching, 0 possible
+        del + del
+        del + short
+        short + short
+        Test next: 1
+
+      d4: 1 matching, 0 possible
+        RHD + short
+      """)
+  })
+}
+
+test "type takes its positions and its order of rows from the chosen reference" with scenarios {
+  with_tool(() => {
+    genes = "ref  9 AC--GT\nlong   ..TT..\nweak   G.--.C\npart   G.--.N\n"
+    calls = "position 14 9 11\nd1 Y R T/-\nd2 T A G\nd3 G G T\nd4 A G -\n"
+    expect typed(genes, calls, "--reference long") == printed("""
+      Reference: long, positions 9 to 14
+
+      d1: 1 matching, 1 possible
+        long + weak
+        long + part  unknown at 14
+        No position tells these apart.
+
+      d2: 0 matching, 0 possible
+        No pair fits. The nearest are:
+        long + long  fails at 11
+        long + ref  fails at 11
+        ref + ref  fails at 11
+
+      d3: 0 matching, 0 possible
+        No pair fits. The nearest are:
+        part + part  fails at 11  unknown at 14
+
+      d4: 0 matching, 1 possible
+        part + part  unknown at 14
+      """)
+  })
+}
+
+test "the next test is the position that tells the most pairs apart" with scenarios {
+  with_tool(() => {
+    genes = "ref ACGT\na   T...\nb   ...A\nc   T..A\nd   .G.C\n"
+    calls = "position 3\nd1 G\n"
+    expect typed(genes, calls) == printed("""
+      Reference: ref, positions 1 to 4
+
+      d1: 15 matching, 0 possible
+        (ref or a or b or c or d) + (ref or a or b or c or d)
+        Test next: 4
+      """)
+  })
+}
+
+test "counts of pairs have commas from 1,000" with scenarios {
+  with_tool(() => {
+    genes = List.filled_by(90, row => "r{row} {if row < 45 { "A" } else { "N" }}\n").join("")
+    expect typed(genes, "position 1\nd1 A").stdout.contains("d1: 1,035 matching, 3,060 possible\n")
+  })
+}

@@ -3,6 +3,7 @@ import unicode
 import ./alignment { Alignment, Row }
 import ./cells { Cell }
 import ./differences { Change, Kind }
+import ./next_test
 import ./numbering { position }
 import ./panel { Pair }
 import ./sheet { Donor }
@@ -136,7 +137,8 @@ fn position_list(title: Str, columns: [Size], column_names: [Text]) -> Text {
 
 pub fn typed_donor(rows: [Row], column_names: [Text], donor: Donor) -> Text {
   if donor.calls.is_empty() { return "{donor.name}: no calls\n" }
-  typed = typing.type_sample(rows.map(row => row.cells), donor.calls)
+  grid = rows.map(row => row.cells)
+  typed = typing.type_sample(grid, donor.calls)
   names = typed.groups.map(group => group_name(group, rows))
   matching = typed.pair_count(:matching)
   possible = typed.pair_count(:possible)
@@ -150,6 +152,13 @@ pub fn typed_donor(rows: [Row], column_names: [Text], donor: Donor) -> Text {
       unknown = position_list("unknown at", line.unknown, column_names)
       text.add("  {names[line.one]} + {names[line.other]}{failed}{unknown}\n")
     }
+  }
+
+  if matching + possible > 1 {
+    text.add(match next_test.best_column(grid, typed.judged_pairs()) {
+      some(column) => "  Test next: {column_names[column]}\n"
+      none => "  No position tells these apart.\n"
+    })
   }
 
   text

@@ -1,6 +1,7 @@
 // Finds the pairs of rows that fit a sample's calls, or else come nearest.
 import ./calls { Call, could_be }
 import ./cells { Cell }
+import ./panel { Pair }
 import ./sheet { Called }
 
 // Rows that a sample's calls can't tell apart, by their indexes.
@@ -37,10 +38,11 @@ fn group_rows(rows: [List<Cell>], calls: [Called]) -> List<Group> {
   by_cells.map((key, members) => Group { rows: members, is_deleted: key.0 })
 }
 
-// The two groups that a pair is judged as. A deleted gene counts as a second copy of its partner.
-pub fn judged(groups: [Group], one: Size, other: Size) -> (Size, Size) {
-  if groups[one].is_deleted { return (other, other) }
-  if groups[other].is_deleted { (one, one) } else { (one, other) }
+// A deleted gene counts as a second copy of its partner. The pair is of these two groups, or of a
+// row from each.
+fn judged(pair: Pair, left: Group, right: Group) -> Pair {
+  if left.is_deleted { return Pair { one: pair.other, other: pair.other } }
+  if right.is_deleted { Pair { one: pair.one, other: pair.one } } else { pair }
 }
 
 // How a row stands to each call. Comparing every two groups takes most of the time, and bytes let
@@ -73,7 +75,7 @@ pub fn type_sample(rows: [List<Cell>], calls: [Called]) -> Typing {
   var nearest = List<(Size, Size)>(), fewest: Int = calls.size
   for one in 0..groups.size {
     for other in one..groups.size {
-      (first, second) = judged(groups, one, other)
+      Pair { one: first, other: second } = judged(Pair { one, other }, groups[one], groups[other])
       count = failure_count(profiles[first].roles, profiles[second].needs)
       if count < fewest {
         fewest = count
@@ -85,7 +87,7 @@ pub fn type_sample(rows: [List<Cell>], calls: [Called]) -> Typing {
   }
 
   lines = nearest.map(((one, other)) => {
-    (first, second) = judged(groups, one, other)
+    Pair { one: first, other: second } = judged(Pair { one, other }, groups[one], groups[other])
     var failed = List<Size>()
     if fewest > 0 {
       for index, called in calls {
@@ -111,4 +113,19 @@ fn Typing.line_size(self, line: Line) -> Int {
 
 pub fn Typing.pair_count(self, verdict: Verdict) -> Int {
   @lines.sum(line => if line.verdict() == verdict { @line_size(line) } else { 0 })
+}
+
+// Every pair of rows that the lines stand for, as the two rows that it's judged as.
+pub fn Typing.judged_pairs(self) -> List<Pair> {
+  var pairs = List<Pair>()
+  for line in @lines {
+    (left, right) = (@groups[line.one], @groups[line.other])
+    for index, one in left.rows {
+      for other in right.rows[if line.one == line.other { index } else { 0 }..] {
+        pairs.push(judged(Pair { one, other }, left, right))
+      }
+    }
+  }
+
+  pairs
 }
