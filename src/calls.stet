@@ -29,13 +29,62 @@ pub fn Call.from_word(word: Str) -> Call? {
 
 pub fn could_be(cell: Cell, value: Value) -> Bool { cell.is_unknown or cell == value }
 
+// Whether a cell is anything but a known letter or a gap.
+pub spec fn is_open(cell: Cell) -> Bool { cell is not :a | :c | :g | :t | :gap }
+
+// Whether the two cells have the call's two values, once any unknown letter is given a value.
+pub spec fn could_give(one: Cell, other: Cell, call: Call) -> Bool {
+  if is_open(one) {
+    return is_open(other) or other == call.one or other == call.other
+  }
+
+  if is_open(other) { return one == call.one or one == call.other }
+  (one == call.one and other == call.other) or (one == call.other and other == call.one)
+}
+
 pub fn Call.fits(self, one: Cell, other: Cell) -> Bool {
+  claim result == could_give(one, other, self)
+
   (could_be(one, @one) and could_be(other, @other))
     or (could_be(one, @other) and could_be(other, @one))
 }
 
-// Whether no call could fit both pairs of cells.
+// A value that both cells could be, if there is one.
+spec fn shared_value(one: Cell, other: Cell) -> Cell {
+  if not is_open(one) { one } else if not is_open(other) { other } else { :gap }
+}
+
 pub fn tells_pairs_apart(pair: (Cell, Cell), other: (Cell, Cell)) -> Bool {
+  claim result == not any call: Call {
+    could_give(pair.0, pair.1, call) and could_give(other.0, other.1, call)
+  }
+
+  spec straight = Call { one: shared_value(pair.0, other.0), other: shared_value(pair.1, other.1) }
+  spec crossed = Call { one: shared_value(pair.0, other.1), other: shared_value(pair.1, other.0) }
+  prove if not tells_apart(pair.0, other.0) and not tells_apart(pair.1, other.1) {
+    could_give(pair.0, pair.1, straight) and could_give(other.0, other.1, straight)
+  }
+
+  prove if not tells_apart(pair.0, other.1) and not tells_apart(pair.1, other.0) {
+    could_give(pair.0, pair.1, crossed) and could_give(other.0, other.1, crossed)
+  }
+
   (tells_apart(pair.0, other.0) or tells_apart(pair.1, other.1))
     and (tells_apart(pair.0, other.1) or tells_apart(pair.1, other.0))
+}
+
+// Whatever an unknown letter really is, it doesn't rule out a call that the truth would fit, or
+// tell apart two pairs that the truth wouldn't.
+pub proof fn an_unknown_letter_decides_nothing(unknown: Cell, truth: Cell, partner: Cell) {
+  require unknown.is_unknown
+
+  claim every call: Call {
+    if could_give(truth, partner, call) { could_give(unknown, partner, call) }
+  }
+
+  claim every one: Cell, other: Cell {
+    if tells_pairs_apart((unknown, partner), (one, other)) {
+      tells_pairs_apart((truth, partner), (one, other))
+    }
+  }
 }
