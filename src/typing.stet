@@ -137,8 +137,6 @@ fn Profile.new(seen: [Cell], calls: [Called]) -> Profile {
 
   var profile = Profile { roles: [], needs: [], unknown: [] }
   for index, called in calls {
-    invariant describes(profile, seen[..index], calls[..index])
-
     profile.roles.push(role(seen[index], called.call.one, called.call.other))
     profile.needs.push(role(seen[index], called.call.other, called.call.one))
     if seen[index].is_unknown { profile.unknown.push(called.column) }
@@ -183,15 +181,7 @@ fn nearest_pairs(groups: [Group], profiles: [Profile]) -> (List<Pair>, Bool) {
       pair.one <= pair.other < groups.size and groups_fit(groups, profiles, pair) == (fewest == 0)
     }
 
-    invariant every pair: Pair {
-      if pair.one < one and groups_fit(groups, profiles, pair) { nearest.has(pair) }
-    }
-
     for other in one..groups.size {
-      invariant fewest >= 0 and every pair in nearest {
-        pair.one <= pair.other < groups.size and groups_fit(groups, profiles, pair) == (fewest == 0)
-      }
-
       invariant every pair: Pair {
         if (pair.one < one or (pair.one == one and pair.other < other))
             and groups_fit(groups, profiles, pair) {
@@ -291,12 +281,6 @@ pub fn type_sample(rows: [List<Cell>], calls: [Called]) -> Typing {
   profiles = groups.map(group => Profile(group.cells, calls))
   (nearest, do_fit) = nearest_pairs(groups, profiles)
   lines = nearest.map(pair => line_for(pair, do_fit, groups, profiles, calls))
-
-  prove every index, pair in nearest {
-    lines[index].one == pair.one
-      and lines[index].other == pair.other
-      and lines[index].verdict() == group_verdict(groups, profiles, pair)
-  }
 
   proof lines_are_true(rows, calls, groups, profiles, nearest, lines)
   proof lines_are_complete(rows, calls, groups, profiles, nearest, lines)

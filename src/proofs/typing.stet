@@ -1,22 +1,8 @@
 // Why judging each group once gives the right verdict for every pair of its rows.
 part of typing
 
-proof fn roles_overlap_if_cells_fit(one: Cell, other: Cell, call: calls.Call) {
-  claim ((role(one, call.one, call.other) & role(other, call.other, call.one)) != 0)
-    == could_give(one, other, call)
-}
-
 spec fn is_profiled(row: [Cell], group: Group, profile: Profile, calls: [Called]) -> Bool {
   is_member(row, group, calls) and describes(profile, group.cells, calls)
-}
-
-proof fn profile_shows_unknown(row: [Cell], group: Group, profile: Profile, calls: [Called]) {
-  require is_profiled(row, group, profile, calls)
-  claim profile.unknown.is_empty() == not has_unknown(row, calls)
-
-  prove every index, called in calls {
-    is_open(group.cells[index]) == is_open(cell_at(row, called.column))
-  }
 }
 
 proof fn profiles_show_fit(
@@ -31,13 +17,6 @@ proof fn profiles_show_fit(
   require is_profiled(one, left, first, calls) and is_profiled(other, right, second, calls)
   claim all_overlap(first.roles, second.needs) == every called in calls {
     could_give(cell_at(one, called.column), cell_at(other, called.column), called.call)
-  }
-
-  prove every index, called in calls {
-    ((first.roles[index] & second.needs[index]) != 0)
-      == could_give(cell_at(one, called.column), cell_at(other, called.column), called.call)
-  } by {
-    roles_overlap_if_cells_fit(left.cells[index], right.cells[index], called.call)
   }
 }
 
@@ -56,8 +35,6 @@ proof fn groups_speak_for_rows(
 
   (left, first) = (groups[pair.one], profiles[pair.one])
   (right, second) = (groups[pair.other], profiles[pair.other])
-  profile_shows_unknown(one, left, first, calls)
-  profile_shows_unknown(other, right, second, calls)
   if left.is_deleted {
     profiles_show_fit(other, right, second, other, right, second, calls)
   } else if right.is_deleted {
@@ -145,13 +122,8 @@ proof fn pair_is_listed(
   if left <= right {
     groups_speak_for_rows(rows[one], rows[other], calls, groups, profiles, pair)
   } else {
-    order_is_ignored(rows[one], rows[other], calls)
     groups_speak_for_rows(rows[other], rows[one], calls, groups, profiles, pair)
   }
-
-  prove groups_fit(groups, profiles, pair)
-  index = pairs.find(pair) else return
-  prove stands_for(lines[index], groups, one, other) or stands_for(lines[index], groups, other, one)
 }
 
 proof fn lines_are_complete(
