@@ -42,13 +42,6 @@ pub spec fn could_give(one: Cell, other: Cell, call: Call) -> Bool {
   (one == call.one and other == call.other) or (one == call.other and other == call.one)
 }
 
-pub fn Call.fits(self, one: Cell, other: Cell) -> Bool {
-  claim result == could_give(one, other, self)
-
-  (could_be(one, @one) and could_be(other, @other))
-    or (could_be(one, @other) and could_be(other, @one))
-}
-
 // A value that both cells could be, if there is one.
 spec fn shared_value(one: Cell, other: Cell) -> Cell {
   if not is_open(one) { one } else if not is_open(other) { other } else { :gap }

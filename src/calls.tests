@@ -16,18 +16,6 @@ test "an ambiguity code means its two letters" {
 expect Call.from_word(each("", "/", "A/", "/A", "AC", "A/C/G", "A//C", "A|C", "Å")) is none
 expect Call.from_word(each("N", "C/N", "?/?", "R/A", "A/Y", "B", "X", "*", ".", "U")) is none
 
-test "two known cells fit just the call that has them, in either order" {
-  expect call_of(each("T/-", "-/T")).fits(:t, :gap)
-  expect not call_of(each("T", "-", "T/C", "A/C")).fits(:t, :gap)
-  expect not call_of("T/-").fits(:t, :t)
-}
-
-test "an unknown letter may stand for any value, separately in each copy" {
-  expect call_of(each("C", "C/T", "-/C")).fits(:r, :c)
-  expect not call_of(each("A", "R", "-")).fits(:r, :c)
-  expect call_of(each("C", "C/T", "-")).fits(:r, :r)
-}
-
 test "two pairs are told apart only if no call could fit both" {
   expect tells_pairs_apart((:a, :a), (:a, :gap))
   expect tells_pairs_apart((:a, :n), (:c, :g))

@@ -9,6 +9,25 @@ fn pairs(typing: Typing) -> List<(Size, Size)> {
   typing.lines.map(line => (typing.groups[line.one].rows[0], typing.groups[line.other].rows[0]))
 }
 
+// Whether two rows with these cells fit the call. The second column keeps them from being deleted.
+fn fits(word: Str, one: Str, other: Str) -> Bool {
+  typing = typed(["{one}A", "{other}A"], word)
+  last = typing.groups.size - 1
+  typing.lines.any(line => line.one == 0 and line.other == last and line.failed.is_empty())
+}
+
+test "two known cells fit just the call that has them, in either order" {
+  expect fits(each("T/-", "-/T"), "T", "-")
+  expect not fits(each("T", "-", "T/C", "A/C"), "T", "-")
+  expect not fits("T/-", "T", "T")
+}
+
+test "an unknown letter may stand for any value, separately in each copy" {
+  expect fits(each("C", "C/T", "-/C"), "R", "C")
+  expect not fits(each("A", "R", "-"), "R", "C")
+  expect fits(each("C", "C/T", "-"), "R", "R")
+}
+
 test "rows are grouped by the called positions, whichever unknown letter they have" {
   groups = typed(["AC", "NC", "AG", "RT", "--", "-C", "--"], "A ?").groups
   expect groups.map(group => group.rows) == [[0, 2], [1, 3], [4, 6], [5]]
