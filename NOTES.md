@@ -1,11 +1,10 @@
 # Notes
 
 ## Open questions
-- **Could a row of only gaps and unknown letters be a deleted gene?** `type` says no, though each
-  unknown letter may stand for a gap. So `ref` + `--N--` is ruled out by a plain A at 1, where
-  `ref` + `-----` fits. A row of only unknown letters fits either way.
-- **Among the nearest lines, should those with no unknown letter come first?** They don't, since
-  none of them is matching. They all go in the order of the rows.
+- **Is this how `--rightmost` should treat several differences in one repeat?** Moving each to the
+  repeat's end could break rule 2, so none passes the next difference, wherever that is now named.
+  Against CAAAAT, `C-AGAT` has `3delA` and `4A>G`, and `C-A-AT` has `4delA` and `5delA`, which stay
+  two lines. Two insertions may likewise end up at one place, where they go in the order listed.
 
 ## Rules that must always hold
 1. A difference is named by its true reference position: gaps in the reference never advance the
@@ -24,14 +23,18 @@
 9. `type` lists every pair that fits a sample, and no other is listed as fitting.
 10. An unknown letter never makes a pair matching, rules one out or tells two apart.
 11. Changing the reference, with the positions renamed to suit, changes no sample's pairs.
+12. With `--rightmost`, a variant's only difference gets the same name wherever in the repeat it's
+    drawn.
+13. Only `diff --rightmost` moves a name. Without it, a difference is named where it's drawn.
 
 ## Other rules
 - Letters may be in either case, and are printed in capitals. U and amino acids are refused.
 - An ambiguity code in a row says nothing: R (A or G) is as unknown as N, even against a C.
 - An unknown letter doesn't differ from a gap by itself. An insertion or a deletion is listed as
   unknown unless at least one of its letters is known.
-- A difference is named where it's drawn, even in a repeat, where HGVS would move it to the last
-  copy.
+- `--rightmost` moves only over known letters that match, so an unknown letter in either row ends a
+  repeat, and a line that's listed as unknown never moves. One among an insertion's or a deletion's
+  own letters is carried along: in CANAT, `2_3delAN` becomes `3_4delNA`.
 - A file has to be UTF-8, with no control characters. A tab moves to the next multiple of 8.
 - Outside a comment, a no-break space or any other special space is refused.
 - Only the first mistake that's found in a file is reported, and nothing is printed before it.
@@ -73,3 +76,6 @@
 - `type` reports a mistake in FILE, or a `--reference` that names no row, before it reads SAMPLES.
 - A deleted gene is judged as a second copy of its partner even where that has an unknown letter, so
   the two may fit a call of two different values there.
+- A row with any unknown letter is never a deleted gene. So `ref` + `--N--` is ruled out by a plain
+  A at 1, where `ref` + `-----` fits.
+- The nearest lines go in the order of the rows, whether or not they have an unknown letter.
