@@ -1,0 +1,59 @@
+import ./helpers { cells_of }
+
+fn placed_in(reference: Str, variant: Str) -> List<Change> {
+  (top, below) = (cells_of(reference), cells_of(variant))
+  rightmost(differences.find(top, below), top, below)
+}
+
+fn names(reference: Str, variant: Str) -> List<Text> {
+  placed_in(reference, variant).map(change => change.name(1))
+}
+
+test "a change moves to the end of its repeat, and takes the letters there" {
+  expect names("ACCCG", each("A-CCG", "AC-CG", "ACC-G")) == ["4delC"]
+  expect names("CAGAGAT", "C--AGAT") == ["5_6delGA"]
+  expect names("C--AGAGAT", "CAGAGAGAT") == ["6_7insGA"]
+  expect names("CAGTAC", "C---AC") == ["3_5delGTA"]
+}
+
+test "a change moves past gaps in both rows, as far as the last letter" {
+  expect names("AA--A-", "-A--A-") == ["3delA"]
+  expect names("-A--A", "AA--A") == ["2_3insA"]
+  expect names("AAA", "---") == ["1_3delAAA"]
+  expect names("---", "AAA") == ["-1_1insAAA"]
+  expect names("--", "--") == []
+}
+
+test "a change stops before a substitution, and before letters that are inserted or deleted" {
+  expect names("CAAAAT", "C-AGAT") == ["3delA", "4A>G"]
+  expect names("C-AAAT", "CAAGAT") == ["2_3insA", "3A>G"]
+  expect names("CAT", "C-A") == ["2delA", "3T>A"]
+  expect names("CAA-AAT", "C-AGAAT") == ["3delA", "3_4insG"]
+  expect names("C-AGAT", "CAA-AT") == ["2_3insA", "3delG"]
+}
+
+test "changes in one repeat line up at its end, in the same order" {
+  expect names("CAAAAT", "C-A-AT") == ["4delA", "5delA"]
+  expect names("CAAAAAAT", "C--A-AAT") == ["5_6delAA", "7delA"]
+  expect names("C-A--AT", "CAAAAAT") == ["3_4insA", "3_4insAA"]
+  expect names("CAA-AT", "C-AAAT") == ["4delA", "4_5insA"]
+  expect names("C-AAAT", "CAA-AT") == ["3_4insA", "4delA"]
+}
+
+test "an unknown letter ends a repeat" {
+  expect names("AAAA", "-ANA") == ["2delA", "3?"]
+  expect names("AANA", each("-ANA", "-AAA")) == ["2delA", "3?"]
+  expect names("NNN", "-NN") == ["1delN", "2_3?"]
+  expect names("-AA", "NAA") == ["-1_1insN"]
+  expect names("CANAAT", "C--AAT") == ["3_4delNA"]
+}
+
+fn columns_of(reference: Str, variant: Str) -> List<(Size, Size)> {
+  placed_in(reference, variant).map(change => (change.first_column, change.end_column))
+}
+
+test "a moved deletion has its letters' columns, and a moved insertion that of the letter before" {
+  expect columns_of("AAA--A-C", "--A--A-C") == [(2, 6)]
+  expect columns_of("-A-A--C", "AA-A--C") == [(3, 4)]
+  expect columns_of("AA---C", "AA-A-C") == [(3, 4)]
+}
