@@ -11,13 +11,18 @@ import ./sheet
 // Compares gene variants that are aligned in stacked blocks. A file of - is standard input.
 type Command =
   | check(file: cli.FileOrDash)  // check the printed counts, and list the rows
-  | diff(file: cli.FileOrDash, Comparing)  // list each variant's differences from the reference
+  | diff(file: cli.FileOrDash, Listing)  // list each variant's differences from the reference
   | draw(file: cli.FileOrDash, Drawing)  // draw the blocks again
   | pick(file: cli.FileOrDash, Comparing)  // pick a few positions that tell the variants apart
   | type(file: cli.FileOrDash, samples: cli.FileOrDash, Comparing)  // list the pairs that fit calls
 
 data Comparing {
   reference: Text?,  // the row that gives the positions, in place of the top one
+}
+
+data Listing {
+  reference: Text?,  // the row that gives the positions, in place of the top one
+  rightmost: Bool,   // name an insertion or a deletion in a repeat at its last place
 }
 
 data Drawing {
@@ -27,6 +32,7 @@ data Drawing {
 
 Command is cli.Cli
 Comparing is cli.Cli { reference as "-r --reference NAME" }
+Listing is cli.Cli { reference as "-r --reference NAME" }
 Drawing is cli.Cli { reference as "-r --reference NAME", width as "-w --width N" }
 
 type Failure { exit_code: u8, message: LogLine }
@@ -87,7 +93,8 @@ fn type_samples(path: Path?, samples_path: Path?, reference: Text?) {
 fn run(command: Command) {
   match command {
     :check(file) => print(report.summary(load(file.path(), none)))
-    :diff(file, options) => print(report.all_differences(load(file.path(), options.reference)))
+    :diff(file, options) =>
+      print(report.all_differences(load(file.path(), options.reference), options.rightmost))
     :draw(file, options) => print(draw.draw(load(file.path(), options.reference), options.width))
     :pick(file, options) => print(report.picked_positions(load(file.path(), options.reference)))
     :type(file, samples, options) => type_samples(file.path(), samples.path(), options.reference)

@@ -6,6 +6,7 @@ import ./differences { Change, Kind }
 import ./next_test
 import ./numbering { position }
 import ./panel { Pair }
+import ./repeats
 import ./sheet { Donor }
 import ./typing { Group }
 
@@ -59,7 +60,14 @@ fn difference_line(alignment: Alignment, change: Change) -> Text {
   "{kind_text(change)}{name}{regions_text(alignment, change)}\n"
 }
 
-fn variant_differences(alignment: Alignment, variant: Row) -> Text {
+fn rightmost_line(alignment: Alignment, drawn: Change, placed: Change) -> Text {
+  if placed.before == drawn.before { return difference_line(alignment, drawn) }
+  start = alignment.reference().start
+  regions = regions_text(alignment, placed)
+  "{kind_text(placed)}{placed.name(start)}{regions}  drawn as {drawn.name(start)}\n"
+}
+
+fn variant_differences(alignment: Alignment, variant: Row, is_rightmost: Bool) -> Text {
   reference = alignment.reference()
   changes = differences.find(reference.cells, variant.cells)
   var totals = [Kind.substitution, :insertion, :deletion].map(
@@ -69,13 +77,23 @@ fn variant_differences(alignment: Alignment, variant: Row) -> Text {
   totals.push(matches.with_noun("match", "matches"))
 
   var text = "{variant.name}: {totals.join(", ")}\n"
-  for change in changes { text.add(difference_line(alignment, change)) }
+  if is_rightmost {
+    for index, placed in repeats.rightmost(changes, reference.cells, variant.cells) {
+      text.add(rightmost_line(alignment, changes[index], placed))
+    }
+  } else {
+    for change in changes { text.add(difference_line(alignment, change)) }
+  }
+
   text + gap_notice(reference.cells, variant.cells)
 }
 
-pub fn all_differences(alignment: Alignment) -> Text {
+pub fn all_differences(alignment: Alignment, is_rightmost: Bool = false) -> Text {
   var text = heading(alignment.reference())
-  for variant in alignment.rows[1..] { text.add("\n{variant_differences(alignment, variant)}") }
+  for variant in alignment.rows[1..] {
+    text.add("\n{variant_differences(alignment, variant, is_rightmost)}")
+  }
+
   text
 }
 
