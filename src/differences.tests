@@ -1,4 +1,5 @@
 import ./helpers { cells_of }
+import ./repeats
 
 fn listed(reference: Str, variant: Str, start: Start = 1) -> List<Text> {
   find(cells_of(reference), cells_of(variant))
@@ -92,6 +93,23 @@ test "following the names turns the reference into the variant" (
   reference: List<Cell> = columns.map(column => column.0)
   variant: List<Cell> = columns.map(column => column.1)
   expect follow_all(reference, variant, each(1, start)) == cells.spell(variant).replace("-", "")
+}
+
+// Two letters make repeats likely.
+type RepeatCell = Cell where it is :a | :c | :gap
+
+test "following the rightmost names turns the reference into the variant" (
+  columns: List<(RepeatCell, RepeatCell)>,
+  start: Start,
+) {
+  reference: List<Cell> = columns.map(column => column.0)
+  variant: List<Cell> = columns.map(column => column.1)
+  var sequence = cells.spell(reference).replace("-", "")
+  for change in repeats.rightmost(find(reference, variant), reference, variant).reversed() {
+    sequence = follow(change.name(start), sequence, start)
+  }
+
+  expect sequence == cells.spell(variant).replace("-", "")
 }
 
 test "the names lose only the letters of columns that can't be compared" {

@@ -57,3 +57,25 @@ test "a moved deletion has its letters' columns, and a moved insertion that of t
   expect columns_of("-A-A--C", "AA-A--C") == [(3, 4)]
   expect columns_of("AA---C", "AA-A-C") == [(3, 4)]
 }
+
+// Every sequence of A, C and N with this many letters.
+fn sequences(size: Int) -> List<Text> {
+  if size == 0 { return [""] }
+  sequences(size - 1).flat_map(head => ["A", "C", "N"].map(letter => "{head}{letter}"))
+}
+
+test "an only difference is named as its last drawing is, however it's drawn" {
+  for long in sequences(each(1..=6)) {
+    for size in 1..=long.size {
+      // The last drawing of each shorter sequence. An N outside the gap would be a second line.
+      var last_drawings = Map<Text, Text>()
+      for at in reverse 0..=long.size - size {
+        drawing = "{long[..at]}{"-".repeat(size)}{long[at + size..]}"
+        if drawing.has('N') { continue }
+        last = cells_of(last_drawings.get_or_insert(drawing.replace("-", ""), drawing))
+        expect names(long, drawing) == [differences.find(cells_of(long), last)[0].name(1)]
+        expect names(drawing, long) == [differences.find(last, cells_of(long))[0].name(1)]
+      }
+    }
+  }
+}

@@ -67,7 +67,75 @@ fn model_name(top: Sequence, variant: Sequence, first: Int, end: Int) -> (Text, 
   }
 }
 
-fn model_differences(sample: Sample, variant: Sequence) -> Text {
+// Two rows without the columns where both have a gap.
+type Drawing { top: List<u8>, below: List<u8> }
+
+// Redraws the gap in `first..=last` one column to the right, if both rows then spell what they did
+// and it has only passed a match.
+fn Drawing.slide(edit self, first: Int, last: Int) -> Bool {
+  if last + 1 == @top.size or shape_of(@top[last + 1], @below[last + 1]) is not :same {
+    return false
+  }
+
+  if @top[first] == '-' and @below[first] == @top[last + 1] {
+    @top.swap(first, last + 1)
+  } else if @below[first] == '-' and @top[first] == @below[last + 1] {
+    @below.swap(first, last + 1)
+  } else {
+    return false
+  }
+
+  true
+}
+
+// The name and the regions of each run that can be redrawn further right, by its first column.
+fn model_moves(
+  sample: Sample,
+  variant: Sequence,
+  runs: [(Shape, Int, Int)],
+) -> Map<Int, (Text, Text)> {
+  top = sample.rows[0]
+  columns = List.filled_by(top.symbols.size, column => Int(column))
+  used = columns.filter(column => top.symbols[column] != '-' or variant.symbols[column] != '-')
+  letter_columns = columns.filter(column => top.symbols[column] != '-')
+  var drawing = Drawing {
+    top: used.map(column => top.symbols[column]),
+    below: used.map(column => variant.symbols[column]),
+  }
+
+  var moves = Map<Int, (Text, Text)>()
+  for (shape, drawn_first, drawn_last) in runs.reversed() {
+    var first = used.count(column => column < drawn_first)
+    var last = used.count(column => column < drawn_last)
+    while drawing.slide(first, last) {
+      first += 1
+      last += 1
+      (_, name) = model_name(
+        Sequence { ..top, symbols: drawing.top.utf8_lossy() },
+        Sequence { ..variant, symbols: drawing.below.utf8_lossy() },
+        first,
+        last + 1,
+      )
+      before = drawing.top[..first].count(symbol => symbol != '-')
+      moves[drawn_first] = (
+        name,
+        if shape is :inserted {
+          model_labels(sample, letter_columns[before - 1], letter_columns[before - 1])
+        } else {
+          model_labels(sample, letter_columns[before], letter_columns[before + last - first])
+        },
+      )
+    }
+  }
+
+  moves
+}
+
+fn model_regions(labels: Str) -> Text {
+  if labels.is_empty() { "" } else { "  in {labels}" }
+}
+
+fn model_differences(sample: Sample, variant: Sequence, is_rightmost: Bool = false) -> Text {
   top = sample.rows[0]
   var runs = List<(Shape, Int, Int)>(), matches = 0
   for column, symbol in top.symbols.bytes {
@@ -81,11 +149,16 @@ fn model_differences(sample: Sample, variant: Sequence) -> Text {
     }
   }
 
+  moves = model_moves(sample, variant, runs)
   var kinds = List<Text>(), lines = ""
   for (_, first, last) in runs.filter(run => run.0 is not :same) {
     (kind, name) = model_name(top, variant, first, last + 1)
-    labels = model_labels(sample, first, last)
-    lines.add("  {kind.pad_end(14)}{name}{if labels.is_empty() { "" } else { "  in {labels}" }}\n")
+    if is_rightmost and moves.get(first) is some((moved, labels)) {
+      lines.add("  {kind.pad_end(14)}{moved}{model_regions(labels)}  drawn as {name}\n")
+    } else {
+      lines.add("  {kind.pad_end(14)}{name}{model_regions(model_labels(sample, first, last))}\n")
+    }
+
     kinds.push(kind)
   }
 
@@ -103,6 +176,13 @@ test "diff prints what a plain model does" (seed: u64) {
   (alignment, sample) = any_alignment(seed)
   variants = sample.rows[1..].map(variant => model_differences(sample, variant))
   expect all_differences(alignment) == model_heading(sample.rows[0]) + variants.join("")
+}
+
+test "diff --rightmost prints what a model that redraws the gaps does" (seed: u64) {
+  (alignment, sample) = any_alignment(seed)
+  variants = sample.rows[1..].map(variant => model_differences(sample, variant, is_rightmost: true))
+  expect all_differences(alignment, is_rightmost: true)
+    == model_heading(sample.rows[0]) + variants.join("")
 }
 
 // The column that a reader would take a name such as 259 or 259.1 to mean.
