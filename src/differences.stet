@@ -77,7 +77,7 @@ fn kind_of(run: Pairing, removed: [Cell], added: [Cell]) -> Kind {
 }
 
 // Makes the changes to a sequence, going only by their positions and letters.
-spec fn patched(sequence: [Cell], changes: [Change]) -> [Cell]? {
+pub spec fn patched(sequence: [Cell], changes: [Change]) -> [Cell]? {
   last = changes.last() else return sequence
   end = last.before + last.removed.size
   if end > sequence.size or sequence[last.before..end] != last.removed { return none }
@@ -246,6 +246,14 @@ pub spec fn true_name(
   place + spelling(removed) + ">" + spelling(added)
 }
 
+// The name of an insertion or a deletion, going only by the letters before it and its own.
+pub spec fn name_at(start: Int, change: Change) -> [u8] {
+  from = signed_decimal(numbering.counted(start, change.before + 1))
+  to = signed_decimal(numbering.counted(start, change.before + change.removed.size))
+  if change.removed.is_empty() { return to + "_" + from + "ins" + spelling(change.added) }
+  (if change.removed.size == 1 { from } else { from + "_" + to }) + "del" + spelling(change.removed)
+}
+
 // Names a change in the style of HGVS, in a reference whose first letter is at `start`.
 pub fn Change.name(self, start: Start) -> Text {
   claim every reference: List<Cell>, variant: List<Cell> {
@@ -253,6 +261,8 @@ pub fn Change.name(self, start: Start) -> Text {
       result.bytes == true_name(start, reference, variant, @first_column, @end_column)
     }
   }
+
+  claim if @removed.is_empty() or @added.is_empty() { result.bytes == name_at(start, self) }
 
   first = position(start, @before + 1)
   if @removed.is_empty() {

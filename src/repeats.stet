@@ -1,9 +1,15 @@
 // Moves insertions and deletions to their last places in a repeat, where allele tables name them.
-import ./cells { Cell, is_match, letters }
-import ./differences { Change }
+import ./cells { Cell, is_match, letters, without_gaps }
+import ./differences { Change, patched }
+
+part proofs/repeats
 
 // How many letters match at the start of two sequences.
 fn matching_length(one: [Cell], other: [Cell]) -> Size {
+  claim result <= min(one.size, other.size)
+  claim every index in 0..result { is_match(one[index], other[index]) }
+  claim if result < min(one.size, other.size) { not is_match(one[result], other[result]) }
+
   size = min(one.size, other.size)
   for index in 0..size {
     if not is_match(one[index], other[index]) { return index }
@@ -12,10 +18,44 @@ fn matching_length(one: [Cell], other: [Cell]) -> Size {
   size
 }
 
+// Whether a change could be drawn one letter further right in this reference. Each row's first
+// letter from the change on would then stand opposite the other's, so they have to match.
+spec fn can_move(change: Change, reference: [Cell]) -> Bool {
+  end = change.before + change.removed.size
+  end < reference.size
+    and is_match(
+      change.removed.first() else reference[end],
+      change.added.first() else reference[end],
+    )
+}
+
+// Whether `placed` is as `change` was, or else is the same kind and size of change further right,
+// and has passed only known letters.
+spec fn is_moved_from(placed: Change, change: Change, reference: [Cell]) -> Bool {
+  placed.kind == change.kind
+    and placed.removed.size == change.removed.size
+    and placed.added.size == change.added.size
+    and change.before <= placed.before <= reference.size - placed.removed.size
+    and (if placed.before == change.before { placed == change })
+    and every index in change.before..placed.before {
+      reference[index].is_known_letter()
+        and reference[index + change.removed.size].is_known_letter()
+    }
+}
+
 // Moves a change to its last place, given two sequences that have no difference after it. It can
 // move one letter whenever the two match at its place, which they never do for a substitution or an
 // unknown letter. Its columns are left as they were.
 fn last_place(change: Change, reference: [Cell], variant: [Cell]) -> Change {
+  proved require is_last_change(change, reference, variant)
+  proved require change.removed.is_empty()
+    or change.added.is_empty()
+    or not can_move(change, reference)
+  claim is_last_change(result, reference, variant) and is_moved_from(result, change, reference)
+  claim not can_move(result, reference)
+  claim if not can_move(change, reference) { result == change }
+  claim passed_the_same(change, result, reference, variant)
+
   room = reference.size - change.before - change.removed.size
   first_added = variant.size - room - change.added.size
   steps = matching_length(reference[change.before..][..room], variant[first_added..])
@@ -45,19 +85,65 @@ fn with_columns(take change: Change, columns: [Size]) -> Change {
   Change { ..change, first_column: columns[first], end_column: columns[last] + 1 }
 }
 
+// The reference up to where the change at this index begins, or all of it if there's none.
+spec fn up_to(changes: [Change], index: Int, reference: [Cell]) -> [Cell] {
+  reference[..min(changes.get(index)?.before else reference.size, reference.size)]
+}
+
 // Takes the changes that were found between two rows, and returns each at its last place. None
 // passes the next, since the changes would then no longer give the variant.
 pub fn rightmost(changes: [Change], reference_row: [Cell], variant_row: [Cell]) -> List<Change> {
+  spec sequence = without_gaps(reference_row)
+  proved require patched(sequence, changes) == without_gaps(variant_row)
+  proved require every change in changes {
+    differences.is_found_in(change, reference_row, variant_row)
+  }
+
+  claim patched(sequence, result) == without_gaps(variant_row)
+  claim result.size == changes.size
+  claim every index, change in changes { is_moved_from(result[index], change, sequence) }
+  claim every index, placed in result { not can_move(placed, up_to(result, index + 1, sequence)) }
+  claim every index, change in changes {
+    if change.kind is :substitution | :unknown { result[index] == change }
+  }
+
   (reference, variant) = (letters(reference_row), letters(variant_row))
   columns = letter_columns(reference_row)
 
   // Later changes go first, to make room. The two ends are where the next change now begins.
   var placed = copy changes, reference_end = reference.size, variant_end = variant.size
   for index, change in reverse changes {
+    invariant placed.size == changes.size and placed[..index] == changes[..index]
+    invariant 0 <= reference_end <= reference.size and 0 <= variant_end <= variant.size
+    invariant reference_end
+      == if index < placed.size { placed[index].before } else { reference.size }
+    invariant patched(reference[..reference_end], changes[..index]) == variant[..variant_end]
+    invariant patched(reference, placed) == variant
+    invariant every done in index..changes.size {
+      is_moved_from(placed[done], changes[done], reference)
+        and not can_move(placed[done], up_to(placed, done + 1, reference))
+        and if changes[done].kind is :substitution | :unknown { placed[done] == changes[done] }
+    }
+
+    spec earlier = placed
+    proof only_gaps_move(change, reference_row, variant_row, reference[..reference_end])
+    proof last_change_is_last(
+      changes[..index + 1],
+      reference[..reference_end],
+      variant[..variant_end],
+    )
     moved = last_place(change, reference[..reference_end], variant[..variant_end])
+    if moved.before != change.before { placed[index] = with_columns(moved, columns) }
+    proof last_change_may_move(
+      changes[..index + 1],
+      placed[index],
+      reference[..reference_end],
+      variant[..variant_end],
+    )
+    prove placed[..index + 1] == changes[..index] + [placed[index]]
+    proof earlier_changes_may_differ(earlier, placed, index + 1, reference)
     variant_end -= reference_end - moved.before - moved.removed.size + moved.added.size
     reference_end = moved.before
-    if moved.before != change.before { placed[index] = with_columns(moved, columns) }
   }
 
   placed
