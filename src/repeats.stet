@@ -1,6 +1,7 @@
 // Moves insertions and deletions to their last places in a repeat, where allele tables name them.
 import ./cells { Cell, is_match, letters, without_gaps }
-import ./differences { Change, patched }
+import ./differences { Change, find, patched }
+import ./numbering { Start }
 
 part proofs/repeats
 
@@ -147,4 +148,36 @@ pub fn rightmost(changes: [Change], reference_row: [Cell], variant_row: [Cell]) 
   }
 
   placed
+}
+
+// Whether the only difference between two rows is one insertion or one deletion.
+spec fn is_one_gap(changes: [Change]) -> Bool {
+  changes.size == 1 and changes[0].kind is :insertion | :deletion
+}
+
+// An only difference gets the same name in any two drawings of the same two sequences. A drawing is
+// the reference's row and the variant's.
+pub proof fn drawing_is_ignored(
+  start: Start,
+  one: ([Cell], [Cell]),
+  other: ([Cell], [Cell]),
+  one_placed: [Change],
+  other_placed: [Change],
+) {
+  require one.0.size == one.1.size and other.0.size == other.1.size
+  require without_gaps(one.0) == without_gaps(other.0)
+    and without_gaps(one.1) == without_gaps(other.1)
+  require is_one_gap(find(one.0, one.1)) and is_one_gap(find(other.0, other.1))
+  require one_placed == rightmost(find(one.0, one.1), one.0, one.1)
+  require other_placed == rightmost(find(other.0, other.1), other.0, other.1)
+  claim one_placed[0].name(start) == other_placed[0].name(start)
+
+  only_change_ends_the_match(one_placed, one.0, one.1)
+  only_change_ends_the_match(other_placed, other.0, other.1)
+  one_change_ends_the_match(
+    one_placed[0],
+    other_placed[0],
+    without_gaps(one.0),
+    without_gaps(one.1),
+  )
 }

@@ -61,6 +61,19 @@ fn difference_line(alignment: Alignment, change: Change) -> Text {
 }
 
 fn rightmost_line(alignment: Alignment, drawn: Change, placed: Change) -> Text {
+  spec top = alignment.rows[0]
+  claim if placed.before == drawn.before {
+    result == difference_line(alignment, drawn)
+  } else if placed.removed.is_empty() or placed.added.is_empty() {
+    result.bytes
+      == kind_text(placed).bytes
+        + differences.name_at(top.start, placed)
+        + regions_text(alignment, placed).bytes
+        + "  drawn as "
+        + drawn.name(top.start).bytes
+        + "\n"
+  }
+
   if placed.before == drawn.before { return difference_line(alignment, drawn) }
   start = alignment.reference().start
   regions = regions_text(alignment, placed)

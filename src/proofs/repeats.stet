@@ -119,3 +119,36 @@ proof fn first_letter_stays_first(row: [Cell]) {
   require row.size > 0
   claim if row[0] != :gap { without_gaps(row).first() == row[0] }
 }
+
+// Whether a change is an insertion or a deletion that stands where the sequences stop matching.
+spec fn ends_the_match(change: Change, reference: [Cell], variant: [Cell]) -> Bool {
+  is_last_change(change, reference, variant)
+    and variant_before(change, reference, variant) == change.before
+    and (change.removed.is_empty() or change.added.is_empty())
+    and (every index in 0..change.before { is_match(reference[index], variant[index]) })
+    and if change.before < min(reference.size, variant.size) {
+      not is_match(reference[change.before], variant[change.before])
+    }
+}
+
+proof fn known_cells_give_known_letters(row: [Cell]) {
+  require cells.is_fully_known(row)
+  claim every cell in without_gaps(row) { cell.is_known_letter() }
+}
+
+proof fn only_change_ends_the_match(placed: [Change], reference_row: [Cell], variant_row: [Cell]) {
+  require reference_row.size == variant_row.size and is_one_gap(find(reference_row, variant_row))
+  require placed == rightmost(find(reference_row, variant_row), reference_row, variant_row)
+  claim ends_the_match(placed[0], without_gaps(reference_row), without_gaps(variant_row))
+
+  (reference, variant) = (without_gaps(reference_row), without_gaps(variant_row))
+  changes = find(reference_row, variant_row)
+  known_cells_give_known_letters(reference_row[..changes[0].first_column])
+  prove reference[..changes[0].before] == without_gaps(reference_row[..changes[0].first_column])
+  last_change_is_last(placed, reference, variant)
+}
+
+proof fn one_change_ends_the_match(one: Change, other: Change, reference: [Cell], variant: [Cell]) {
+  require ends_the_match(one, reference, variant) and ends_the_match(other, reference, variant)
+  claim one.before == other.before and one.removed == other.removed and one.added == other.added
+}
