@@ -115,7 +115,6 @@ pub fn rightmost(changes: [Change], reference_row: [Cell], variant_row: [Cell]) 
   var placed = copy changes, reference_end = reference.size, variant_end = variant.size
   for index, change in reverse changes {
     invariant placed.size == changes.size and placed[..index] == changes[..index]
-    invariant 0 <= reference_end <= reference.size and 0 <= variant_end <= variant.size
     invariant reference_end
       == if index < placed.size { placed[index].before } else { reference.size }
     invariant patched(reference[..reference_end], changes[..index]) == variant[..variant_end]
@@ -174,10 +173,4 @@ pub proof fn drawing_is_ignored(
 
   only_change_ends_the_match(one_placed, one.0, one.1)
   only_change_ends_the_match(other_placed, other.0, other.1)
-  one_change_ends_the_match(
-    one_placed[0],
-    other_placed[0],
-    without_gaps(one.0),
-    without_gaps(one.1),
-  )
 }

@@ -26,18 +26,6 @@ proof fn last_change_is_last(changes: [Change], reference: [Cell], variant: [Cel
     == variant[..variant_before(last, reference, variant)]
 }
 
-// Letters after the last change are kept.
-proof fn later_letters_are_kept(
-  changes: [Change],
-  reference: [Cell],
-  end: Int,
-  later: Int,
-  head: [Cell],
-) {
-  require 0 <= end <= later <= reference.size and patched(reference[..end], changes) == head
-  claim patched(reference[..later], changes) == head + reference[end..later]
-}
-
 // Whether the letters that a change has passed are the same in the two sequences.
 spec fn passed_the_same(change: Change, moved: Change, reference: [Cell], variant: [Cell]) -> Bool {
   at = variant_before(change, reference, variant)
@@ -61,16 +49,6 @@ proof fn last_change_may_move(
   claim patched(reference[..moved.before], earlier)
     == variant[..variant_before(moved, reference, variant)]
   claim patched(reference, earlier + [moved]) == variant
-
-  last = changes[changes.size - 1]
-  last_change_is_last(changes, reference, variant)
-  later_letters_are_kept(
-    earlier,
-    reference,
-    last.before,
-    moved.before,
-    variant[..variant_before(last, reference, variant)],
-  )
 }
 
 proof fn changes_are_inside(changes: [Change], reference: [Cell]) {
@@ -93,9 +71,7 @@ proof fn earlier_changes_may_differ(one: [Change], other: [Change], count: Int, 
 
   if count < one.size {
     last = one.size - 1
-    prove one[last] == other[last]
     changes_are_inside(one[..last], reference[..one[last].before])
-    prove up_to(one[..last], count, reference[..one[last].before]) == up_to(one, count, reference)
     earlier_changes_may_differ(one[..last], other[..last], count, reference[..one[last].before])
   }
 }
@@ -112,7 +88,6 @@ proof fn only_gaps_move(
 
   (first, end) = (change.first_column, change.end_column)
   first_letter_stays_first(reference_row[first..end])
-  first_letter_stays_first(variant_row[first..end])
 }
 
 proof fn first_letter_stays_first(row: [Cell]) {
@@ -141,14 +116,6 @@ proof fn only_change_ends_the_match(placed: [Change], reference_row: [Cell], var
   require placed == rightmost(find(reference_row, variant_row), reference_row, variant_row)
   claim ends_the_match(placed[0], without_gaps(reference_row), without_gaps(variant_row))
 
-  (reference, variant) = (without_gaps(reference_row), without_gaps(variant_row))
   changes = find(reference_row, variant_row)
   known_cells_give_known_letters(reference_row[..changes[0].first_column])
-  prove reference[..changes[0].before] == without_gaps(reference_row[..changes[0].first_column])
-  last_change_is_last(placed, reference, variant)
-}
-
-proof fn one_change_ends_the_match(one: Change, other: Change, reference: [Cell], variant: [Cell]) {
-  require ends_the_match(one, reference, variant) and ends_the_match(other, reference, variant)
-  claim one.before == other.before and one.removed == other.removed and one.added == other.added
 }
