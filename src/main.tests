@@ -494,6 +494,19 @@ test "a deleted gene is judged as a second copy of its partner" with scenarios {
   })
 }
 
+test "a row with an unknown letter is never a deleted gene" with scenarios {
+  with_tool(() => {
+    expect typed("ref  ACGTA\npart --N--\ndel  -----", "position 1\nd1 A") == printed("""
+      Reference: ref, positions 1 to 5
+
+      d1: 2 matching, 0 possible
+        ref + ref
+        ref + del
+        No position tells these apart.
+      """)
+  })
+}
+
 test "type takes its positions and its order of rows from the chosen reference" with scenarios {
   with_tool(() => {
     genes = "ref  9 AC--GT\nlong   ..TT..\nweak   G.--.C\npart   G.--.N\n"
