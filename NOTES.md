@@ -26,6 +26,8 @@
 12. With `--rightmost`, a variant's only difference gets the same name wherever in the repeat it's
     drawn.
 13. Only `diff --rightmost` moves a name. Without it, a difference is named where it's drawn.
+14. If a row's only difference could slide to a listed position, and isn't drawn there, I'm warned.
+15. The warnings change no pair or count.
 
 ## Other rules
 - Letters may be in either case, and are printed in capitals. U and amino acids are refused.
@@ -72,7 +74,7 @@
   no comments, so `#12` is a name there.
 - In the samples, `position`, the positions and the names are compared exactly as they're spelled,
   so `0251` is no position. Blank lines count in line numbers, and a file of nothing else is refused
-  at line 1. One with positions and no samples gets just the heading.
+  at line 1. One with positions and no samples gets just the heading and any warnings.
 - `type` reports a mistake in FILE, or a `--reference` that names no row, before it reads SAMPLES.
 - A deleted gene is judged as a second copy of its partner even where that has an unknown letter, so
   the two may fit a call of two different values there.

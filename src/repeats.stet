@@ -1,4 +1,5 @@
-// Moves insertions and deletions to their last places in a repeat, where allele tables name them.
+// Slides insertions and deletions along a repeat: to their last places, where allele tables name
+// them, or either way, to find where else an assay might call them.
 import ./cells { Cell, is_match, letters, without_gaps }
 import ./differences { Change, find, patched }
 import ./numbering { Start }
@@ -173,4 +174,49 @@ pub proof fn drawing_is_ignored(
 
   only_change_ends_the_match(one_placed, one.0, one.1)
   only_change_ends_the_match(other_placed, other.0, other.1)
+}
+
+// How far a change could slide to the left and to the right, if only the letters `earlier` and
+// `later` lie between it and its neighbors. At each step, the letter that it passes has to match
+// the one that it leaves behind.
+fn slack(change: Change, earlier: [Cell], later: [Cell]) -> (Size, Size) {
+  if change.kind is :substitution | :unknown { return (0, 0) }
+  own = change.removed + change.added
+  left = matching_length((earlier + own).reversed(), earlier.reversed())
+  (left, matching_length(own + later, later))
+}
+
+// Whether one of a variant's changes could slide to each column, and isn't drawn there. A deletion
+// reaches the letters that it could remove, and an insertion the gaps at its other places.
+pub fn reached_columns(reference_row: [Cell], variant_row: [Cell]) -> List<Bool> {
+  changes = find(reference_row, variant_row)
+  reference = letters(reference_row)
+
+  // Both go by how many of the reference's letters come before.
+  var at_letter = List.filled(reference.size, false)
+  var at_gap = List.filled(reference.size + 1, false)
+  var low: Size = 0
+  for index, change in changes {
+    (first, end) = (change.before, change.before + change.removed.size)
+    high = changes.get(index + 1)?.before else reference.size
+    (left, right) = slack(change, reference[low..first], reference[end..high])
+    if change.kind is :insertion {
+      at_gap[first - left..first].fill(true)
+      at_gap[first + 1..first + 1 + right].fill(true)
+    } else {
+      at_letter[first - left..first].fill(true)
+      at_letter[end..end + right].fill(true)
+    }
+
+    low = end
+  }
+
+  before = numbering.letters_before(reference_row)
+  List.filled_by(reference_row.size, column => {
+    if reference_row[column].is_letter() {
+      at_letter[before[column]]
+    } else {
+      at_gap[before[column]]
+    }
+  })
 }

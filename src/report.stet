@@ -123,6 +123,26 @@ fn column_headings(alignment: Alignment, columns: [Size]) -> List<Text> {
   columns.map(column => names[column])
 }
 
+// A line for each of the columns that some rows' changes could slide to, but aren't drawn in.
+pub fn repeat_warnings(alignment: Alignment, columns: [Size]) -> Text {
+  reference = alignment.reference()
+  variants = alignment.rows[1..]
+  reached = variants.map(variant => repeats.reached_columns(reference.cells, variant.cells))
+  var text = ""
+  for index, position_name in column_headings(alignment, columns) {
+    var names = List<Str>()
+    for row, variant in variants {
+      if reached[row][columns[index]] { names.push(variant.name) }
+    }
+
+    if names.is_empty() { continue }
+    rows = names.join(", ")
+    text.add("Warning at {position_name}: a change in this repeat is drawn elsewhere in {rows}.\n")
+  }
+
+  text
+}
+
 // What each row has in each of the columns.
 fn panel_table(alignment: Alignment, columns: [Size]) -> Text {
   var lines: List<List<Text>> = [["position"]]

@@ -397,7 +397,7 @@ fn printed_typing(edit rng: Rng, rows: [Sequence], top: Sequence, calls: [Text])
   positions = order.map(column => model_column_name(top, column))
   file = "position {positions.join(" ")}\nd1 {order.map(column => calls[column]).join(" ")}"
   names = numbering.column_names(alignment.reference().start, alignment.reference().cells)
-  typed_donor(alignment.rows, names, sheet.read_donors(file, names)[0])
+  typed_donor(alignment.rows, names, sheet.read_sheet(file, names).donors[0])
 }
 
 test "type prints what a plain model does" (seed: u64) {

@@ -7,6 +7,9 @@ pub data Called { column: Size, call: Call }
 // The calls go from left to right, and leave out the positions that weren't called.
 pub data Donor { name: Text, calls: List<Called> }
 
+// `columns` has those of all the listed positions, called or not, from left to right.
+pub data Sheet { columns: List<Size>, donors: List<Donor> }
+
 fn read_columns(words: [Str], column_names: [Text], line_number: Int) -> List<Size> {
   if words[0] != "position" or words.size < 2 {
     fail InvalidFile { line_number, reason: "expected the word position and one or more positions" }
@@ -48,7 +51,7 @@ fn read_donor(words: [Str], columns: [Size], line_number: Int) -> Donor {
   Donor { name, calls: called.sorted_by(each => each.column) }
 }
 
-pub fn read_donors(file: [u8], column_names: [Text]) -> List<Donor> {
+pub fn read_sheet(file: [u8], column_names: [Text]) -> Sheet {
   var columns = List<Size>(), donors = List<Donor>(), names = Set<Text>()
   for index, raw in blocks.raw_lines(file) {
     line_number = index + 1
@@ -69,5 +72,5 @@ pub fn read_donors(file: [u8], column_names: [Text]) -> List<Donor> {
     fail InvalidFile { line_number: 1, reason: "the file has no positions" }
   }
 
-  donors
+  Sheet { columns: columns.sorted(), donors }
 }

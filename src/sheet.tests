@@ -1,13 +1,14 @@
 const names: List<Text> = ["-1", "1", "1.1", "2"]
 
 fn refusal_of(file: [u8]) -> Text {
-  _ = read_donors(file, names) catch e { return "{e.line_number}: {e.reason}" }
+  _ = read_sheet(file, names) catch e { return "{e.line_number}: {e.reason}" }
   "accepted"
 }
 
 test "calls are put in the columns' order, without those that weren't made" {
   file = "\u{feff}\n position\t2  -1 1.1\r\n \t\r\n#12 y ? -/A\n\tposition N\tn ?"
-  expect read_donors(file, names) == [
+  expect read_sheet(file, names).columns == [0, 2, 3]
+  expect read_sheet(file, names).donors == [
     Donor {
       name: "#12",
       calls: [
@@ -17,7 +18,7 @@ test "calls are put in the columns' order, without those that weren't made" {
     },
     Donor { name: "position", calls: [] },
   ]
-  expect read_donors("position 1\n", names) == []
+  expect read_sheet("position 1\n", names) == Sheet { columns: [1], donors: [] }
 }
 
 test "the first line has to be the word position and some positions" {
