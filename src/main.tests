@@ -869,3 +869,19 @@ test "type warns wherever an assay could call a row's only gap, unless it's draw
     expect typed(lines.join(""), calls, "--reference ref") == printed("{expected}\n\nd1: no calls")
   })
 }
+
+test "pick keeps two drawings of one deletion, and warns of both" with scenarios {
+  with_tool(() => {
+    expect run_command("pick -", input: two_drawings) == printed("""
+      Reference: ref, positions 1 to 6
+      Picked: 2 positions
+      Warning at 2: a change in this repeat is drawn elsewhere in y.
+      Warning at 4: a change in this repeat is drawn elsewhere in x.
+
+      position  2  4
+      ref       C  C
+      x         -  C
+      y         C  -
+      """)
+  })
+}
