@@ -70,6 +70,20 @@ fn model_name(top: Sequence, variant: Sequence, first: Int, end: Int) -> (Text, 
 // Two rows without the columns where both have a gap.
 type Drawing { top: List<u8>, below: List<u8> }
 
+fn used_columns(top: Sequence, variant: Sequence) -> List<Int> {
+  List
+    .filled_by(top.symbols.size, column => Int(column))
+    .filter(column => top.symbols[column] != '-' or variant.symbols[column] != '-')
+}
+
+fn Drawing.new(top: Sequence, variant: Sequence) -> Drawing {
+  used = used_columns(top, variant)
+  Drawing {
+    top: used.map(column => top.symbols[column]),
+    below: used.map(column => variant.symbols[column]),
+  }
+}
+
 // Redraws the gap in `first..=last` one column to the right, if both rows then spell what they did
 // and it has only passed a match.
 fn Drawing.slide(edit self, first: Int, last: Int) -> Bool {
@@ -96,14 +110,9 @@ fn model_moves(
 ) -> Map<Int, (Text, Text)> {
   top = sample.rows[0]
   columns = List.filled_by(top.symbols.size, column => Int(column))
-  used = columns.filter(column => top.symbols[column] != '-' or variant.symbols[column] != '-')
+  used = used_columns(top, variant)
   letter_columns = columns.filter(column => top.symbols[column] != '-')
-  var drawing = Drawing {
-    top: used.map(column => top.symbols[column]),
-    below: used.map(column => variant.symbols[column]),
-  }
-
-  var moves = Map<Int, (Text, Text)>()
+  var drawing = Drawing(top, variant), moves = Map<Int, (Text, Text)>()
   for (shape, drawn_first, drawn_last) in runs.reversed() {
     var first = used.count(column => column < drawn_first)
     var last = used.count(column => column < drawn_last)
@@ -185,6 +194,62 @@ test "diff --rightmost prints what a model that redraws the gaps does" (seed: u6
     == model_heading(sample.rows[0]) + variants.join("")
 }
 
+// Redraws each of a variant's gaps on its own, as far to the right as it goes. Returns the columns
+// that it comes to, outside the place where it's drawn.
+fn reached_rightward(top: Sequence, variant: Sequence) -> List<Int> {
+  drawn = Drawing(top, variant)
+  shapes = List.filled_by(drawn.top.size, at => shape_of(drawn.top[at], drawn.below[at]))
+  var reached = List<Int>()
+  for first, shape in shapes {
+    if shape is not :inserted | :deleted or shapes.get(first - 1) == shape { continue }
+    var drawing = copy drawn, last = first, steps = 0
+    while shapes.get(last + 1) == shape { last += 1 }
+    while drawing.slide(first + steps, last + steps) {
+      steps += 1
+      end = if shape is :deleted { last + steps } else { first + steps }
+      before = drawing.top[..end].count(symbol => symbol != '-')
+      for column, symbol in top.symbols.bytes {
+        if (symbol == '-') == (shape is :inserted)
+            and ungapped(top.symbols[..column]).size == before {
+          reached.push(column)
+        }
+      }
+    }
+  }
+
+  reached
+}
+
+fn mirrored(row: Sequence) -> Sequence {
+  Sequence { ..row, symbols: row.symbols.bytes.reversed().utf8_lossy() }
+}
+
+fn model_warnings(sample: Sample, columns: [Int]) -> Text {
+  top = sample.rows[0]
+  var named = List.filled(top.symbols.size, List<Text>())
+  for row in sample.rows {
+    leftward =
+      reached_rightward(mirrored(top), mirrored(row)).map(column => named.size - 1 - column)
+    for column in leftward + reached_rightward(top, row) { named[column].push_unique(row.name) }
+  }
+
+  var text = ""
+  for column, names in named {
+    if names.is_empty() or not columns.has(column) { continue }
+    text.add("Warning at {model_column_name(top, column)}: ")
+    text.add("a change in this repeat is drawn elsewhere in {names.join(", ")}.\n")
+  }
+
+  text
+}
+
+test "every column is warned of as by a model that redraws the gaps" (seed: u64) {
+  (alignment, sample) = any_alignment(seed)
+  columns = List.filled_by(alignment.width(), column => Int(column))
+  expect repeat_warnings(alignment, columns.map(column => Size(column)))
+    == model_warnings(sample, columns)
+}
+
 // The column that a reader would take a name such as 259 or 259.1 to mean.
 fn column_named(name: Str, top: Sequence) -> Int {
   (number, gaps) = name.cut('.')
@@ -242,6 +307,7 @@ test "the positions that pick prints tell apart every two rows that it doesn't l
   expect text
     == model_heading(top)
       + "Picked: {columns.size.with_noun("position")}\n"
+      + model_warnings(sample, columns)
       + model_table(sample, names, columns)
       + titled("No position tells these apart:", alike)
       + titled("These differ only in where their gaps are drawn:", misaligned)
