@@ -26,8 +26,9 @@
 12. With `--rightmost`, a variant's only difference gets the same name wherever in the repeat it's
     drawn.
 13. Only `diff --rightmost` moves a name. Without it, a difference is named where it's drawn.
-14. If a row's only difference could slide to a listed position, and isn't drawn there, I'm warned.
-15. The warnings change no pair or count.
+14. If a row's only difference could slide to a listed or picked position, and isn't drawn there, I'm
+    warned.
+15. The warnings change no pair, count or picked position.
 
 ## Other rules
 - Letters may be in either case, and are printed in capitals. U and amino acids are refused.

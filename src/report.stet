@@ -170,6 +170,7 @@ pub fn picked_positions(alignment: Alignment) -> Text {
   grid = rows.map(row => row.cells)
   picked = panel.pick(grid, alignment.width())
   var text = "{heading(alignment.reference())}Picked: {picked.columns.size.with_noun("position")}\n"
+  text.add(repeat_warnings(alignment, picked.columns))
   if not picked.columns.is_empty() { text.add("\n{panel_table(alignment, picked.columns)}") }
   text.add(pair_list("No position tells these apart:", picked.alike, rows))
   misaligned = panel.misaligned_pairs(grid)
