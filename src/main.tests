@@ -885,3 +885,10 @@ test "pick keeps two drawings of one deletion, and warns of both" with scenarios
       """)
   })
 }
+
+test "a space in a sample's name can't hide a missing call" with scenarios {
+  with_tool(() => {
+    expect typed("ref AAG\nw   ACG\n", "position\t2\t3\ndonor1\tA\tG\ndonor A\tG\t\n")
+      == refused(1, "samples line 3: the line has a tab, but only spaces between donor and A")
+  })
+}
