@@ -1,3 +1,5 @@
+import ./helpers { calls_of }
+
 const names: List<Text> = ["-1", "1", "1.1", "2"]
 
 fn refusal_of(file: [u8]) -> Text {
@@ -47,4 +49,31 @@ test "the samples have to be plain text, even on a line that starts with #" {
   expect refusal_of("position 1\nd\u{1b} A") == "2: the line has a control character"
   expect refusal_of("position 1\n{each("d", "#")}1\u{a0}C A")
     == "2: the line has U+00A0 in place of an ordinary space"
+}
+
+// What a spreadsheet's cell may hold. Any of these words would pass for a name or for a call.
+table Entry | text: Str | word: Str {
+  letter    | "A"       | "A"
+  two       | "C/-"     | "C/-"
+  padded    | "  G "    | "G"
+  empty     | ""        | ""
+  blank     | " "       | ""
+  split     | "T C"     | ""
+  far_apart | " A   G"  | ""
+}
+
+test "a spreadsheet's row is read cell by cell, or else refused at its line" {
+  row = List.filled_by(each(2..=4), _ => each(Entry.all))
+  header = ["position"] + names[..row.size - 1]
+  line = row.map(entry => entry.text).join("\t")
+  file = "{header.join("\t")}\n{line}{each("", "\r\n")}"
+  if row.all(entry => entry.word != "") {
+    donor = read_sheet(file, names).donors[0]
+    expect donor.name == row[0].word
+    expect donor.calls == calls_of(row[1..].map(entry => entry.word).join(" "))
+  } else if line.is_blank() {
+    expect read_sheet(file, names).donors == []
+  } else {
+    expect refusal_of(file).starts_with("2: ")
+  }
 }
