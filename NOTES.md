@@ -76,6 +76,8 @@
 - In the samples, `position`, the positions and the names are compared exactly as they're spelled,
   so `0251` is no position. Blank lines count in line numbers, and a file of nothing else is refused
   at line 1. One with positions and no samples gets just the heading and any warnings.
+- The line of positions may mix tabs and spaces, though a sample's line may not. Empty cells between
+  tabs are skipped, so a line is read if it has the right number of words.
 - `type` reports a mistake in FILE, or a `--reference` that names no row, before it reads SAMPLES.
 - A deleted gene is judged as a second copy of its partner even where that has an unknown letter, so
   the two may fit a call of two different values there.

@@ -31,6 +31,19 @@ fn read_columns(words: [Str], column_names: [Text], line_number: Int) -> List<Si
   columns.keys()
 }
 
+// A line with a tab is a spreadsheet's row, where a cell of two words would make up for an empty
+// one. This takes the raw line, since a cleaned one has lost its tabs.
+fn check_cells(raw: [u8], line_number: Int) {
+  if not raw.has('\t') { return }
+  for cell in raw.utf8_lossy().split('\t') {
+    [one, other, ..] = cell.words().list() else continue
+    fail InvalidFile {
+      line_number,
+      reason: "the line has a tab, but only spaces between {one} and {other}",
+    }
+  }
+}
+
 fn read_donor(words: [Str], columns: [Size], line_number: Int) -> Donor {
   name = words[0]
   if words.size - 1 != columns.size {
@@ -60,9 +73,12 @@ pub fn read_sheet(file: [u8], column_names: [Text]) -> Sheet {
     if words.is_empty() { continue }
     if columns.is_empty() {
       columns = read_columns(words, column_names, line_number)
-    } else if names.has(words[0]) {
-      fail InvalidFile { line_number, reason: "{words[0]} is listed twice" }
     } else {
+      check_cells(raw, line_number)
+      if names.has(words[0]) {
+        fail InvalidFile { line_number, reason: "{words[0]} is listed twice" }
+      }
+
       names.add(words[0])
       donors.push(read_donor(words, columns, line_number))
     }

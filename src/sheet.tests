@@ -8,7 +8,7 @@ fn refusal_of(file: [u8]) -> Text {
 }
 
 test "calls are put in the columns' order, without those that weren't made" {
-  file = "\u{feff}\n position\t2  -1 1.1\r\n \t\r\n#12 y ? -/A\n\tposition N\tn ?"
+  file = "\u{feff}\n position\t2  -1 1.1\r\n \t\r\n#12 y ? -/A\n\tposition\tN\tn \t?"
   expect read_sheet(file, names).columns == [0, 2, 3]
   expect read_sheet(file, names).donors == [
     Donor {
@@ -42,6 +42,15 @@ test "a bad sample is refused at its line" {
   expect refusal_of("{top}d2 A") == "4: d2 has 1 call for 2 positions"
   expect refusal_of("{top}d2 A C N") == "4: d2 has 3 calls for 2 positions"
   expect refusal_of("{top}d2 A C/N\nd3") == "4: C/N isn't a call"
+}
+
+test "a sample's line with a tab anywhere can't have only spaces between two words" {
+  line = each("d1 A\tC", "d1  A C\t", "d1 A C\t \r", "\td1 A C")
+  expect refusal_of("position 1 2\n{line}\n")
+    == "2: the line has a tab, but only spaces between d1 and A"
+  expect refusal_of("position 1 2\nd1\tA C")
+    == "2: the line has a tab, but only spaces between A and C"
+  expect refusal_of("position\t1 2\t\nd1 A  C \n d2 \t A\t\tC \t") == "accepted"
 }
 
 test "the samples have to be plain text, even on a line that starts with #" {
