@@ -892,3 +892,40 @@ test "a space in a sample's name can't hide a missing call" with scenarios {
       == refused(1, "samples line 3: the line has a tab, but only spaces between donor and A")
   })
 }
+
+test "a ^ after a letter is part of a label, and any other marks a column" with scenarios {
+  with_tool(() => {
+    genes = "    [--] Fy^a\n        [Jk^b]^ site\n     ^ Di^a\nref ACGTACGTACGT\nw   .T.....A..T.\n"
+    expect run_command("diff -", input: genes) == printed("""
+      Reference: ref, positions 1 to 12
+
+      w: 3 substitutions, 0 insertions, 0 deletions, 9 matches
+        substitution  2C>T  in Fy^a, Di^a
+        substitution  8T>A  in Jk^b
+        substitution  11G>T  in site
+      """)
+    expect run_command("diff -", input: "    [--] Fy^a\nref ACGTACGTAC\nw   .T.....A..\n").stdout
+      .ends_with("2C>T  in Fy^a\n  substitution  8T>A\n")
+  })
+}
+
+test "a label with a ^ is drawn whole in every block" with scenarios {
+  with_tool(() => {
+    genes = "      [- Fy^a -]\nref ACGTACGTACGT\nw   .......A....\n"
+    expect run_command("draw - --width 4", input: genes) == printed("""
+               [= Fy^a
+      ref  1 ACGT 4
+      w    1 .... 4
+
+             ==== Fy^a
+      ref  5 ACGT 8
+      w    5 ...A 8
+
+             ===] Fy^a
+             10
+              |
+      ref  9 ACGT 12
+      w    9 .... 12
+      """)
+  })
+}
