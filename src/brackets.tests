@@ -26,6 +26,19 @@ test "a line may have several regions, and lines may overlap" {
     == ["1-6 型", "2-3 c", "7-9 b", "10-10 G>A"]
 }
 
+test "a ^ is part of a label just if it's straight after a digit or a letter from A to Z" {
+  symbols = List.filled_by(94, index => Char(u8(33 + index))) + ['é', 'β']
+
+  // The examples above have the brackets and their filler.
+  char = each(symbols.filter(symbol => symbol is not '[' | ']' | '^' | '-' | '='))
+  regions = regions_of("  [] x{char}^ b\nA ACGTACGTAC")
+  if char is '0'..='9' | 'A'..='Z' | 'a'..='z' {
+    expect regions == ["0-1 x{char}^ b"]
+  } else {
+    expect regions == ["0-1 x{char}", "5-5 b"]
+  }
+}
+
 test "a bracket may stand just outside its letters" {
   expect regions_of(" [ a ]\n     [ b ]\nA ACG TAC") == ["0-2 a", "3-5 b"]
 }

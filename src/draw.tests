@@ -37,7 +37,7 @@ test "regions and rulers follow their columns" {
 }
 
 type Name = plain | number | wide | dots | bracket
-type Label = exon | number | dashed | wide
+type Label = exon | number | dashed | wide | raised
 
 table name_text(name: Name) -> Str {
   :plain   => "ABO*A1.01"
@@ -52,6 +52,7 @@ table label_text(label: Label) -> Str {
   :number => "7"
   :dashed => "-35 = D--"
   :wide   => "#型 G>A|"
+  :raised => "Jk^b^ 3^-"
 }
 
 // A row's cells repeat to fill the alignment.
@@ -113,4 +114,12 @@ test "a file in any layout keeps its rows and regions when it's redrawn" (seed: 
   rows = [top] + sample.rows.filter(row => row != top)
   expect sample_of(join.read_alignment(draw(alignment, 1 + rng.below(45))))
     == Sample { ..sample, rows }
+}
+
+test "a label with a ^ is the same after redrawing, at any width" {
+  label = each("Fy^a", "a^", "1^2^3", "-1^-", "K^ =x", "é Z^é")
+  size = each(1..=5)
+  regions: List<Region> = [Region { first: 1, last: size, label }]
+  original = Alignment { ..join.read_alignment("a ACGTACG"), regions }
+  expect join.read_alignment(draw(original, each(1..=8))) == original
 }

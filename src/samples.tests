@@ -10,7 +10,7 @@ pub data Sample { rows: List<Sequence>, spans: List<Span> }
 
 // Each of these takes five cells of a terminal.
 const names: List<Text> = ["ref.1", "01234", "型é*A", "A1-01", "[.-#]"]
-const labels: List<Text> = ["exon 7", "12", "-35 box", "型"]
+const labels: List<Text> = ["exon 7", "12", "-35 box", "型", "Fy^a 2^"]
 const starts: List<Int> = [1, 1, 1, 2, -1, -2, -9, -12, 7, 95, -103, 999_999_999_999_999_990]
 
 fn one_in(edit rng: Rng, odds: Int) -> Bool { rng.below(odds) == 0 }
