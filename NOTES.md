@@ -29,6 +29,7 @@
 14. If a row's only difference could slide to a listed or picked position, and isn't drawn there, I'm
     warned.
 15. The warnings change no pair, count or picked position.
+16. A label with a `^` is the same after redrawing, at any width.
 
 ## Other rules
 - Letters may be in either case, and are printed in capitals. U and amino acids are refused.

@@ -3,11 +3,30 @@ import unicode
 import ./alignment { Region }
 import ./blocks { Block, GuideLine, InvalidFile }
 
-const bracket_symbols = ascii_set("[]^")
 const filler = ascii_set("-=")
 
+// A ^ straight after a letter or a digit is part of a label, as in Fy^a.
+fn is_bracket(text: Str, index: Size) -> Bool {
+  follows_word = text.get(index - 1) is some(byte) and (byte.is_letter() or byte.is_digit())
+  text[index] is '[' | ']' or (text[index] == '^' and not follows_word)
+}
+
+// Returns a line's brackets, and the texts before, between and after them.
+fn cut_at_brackets(text: Str) -> (List<u8>, List<Str>) {
+  var symbols = List<u8>(), texts = List<Str>(), first: Size = 0
+  for index, byte in text.bytes {
+    if not is_bracket(text, index) { continue }
+    symbols.push(byte)
+    texts.push(text[first..index])
+    first = index + 1
+  }
+
+  texts.push(text[first..])
+  (symbols, texts)
+}
+
 pub fn has_brackets(line: GuideLine) -> Bool {
-  line.text.find_in(bracket_symbols) is not none or line.text.trim_start().starts_with("=")
+  not cut_at_brackets(line.text).0.is_empty() or line.text.trim_start().starts_with("=")
 }
 
 // The part of a region that one block shows. An end that lies in another block is none.
@@ -60,8 +79,7 @@ fn column_of(symbol: u8, offset: Int, block: Block) -> Size? {
 
 // Returns the label that comes before any bracket, and then the brackets.
 fn split_line(line: GuideLine, block: Block, first_column: Size) -> (Text, List<Bracket>) {
-  texts = line.text.split_in(bracket_symbols).list()
-  symbols = line.text.bytes.filter(byte => bracket_symbols.has(byte))
+  (symbols, texts) = cut_at_brackets(line.text)
   labels = List.filled_by(texts.size, index => {
     label_after(symbols.get(index - 1), texts[index], index < symbols.size)
   })

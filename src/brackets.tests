@@ -39,6 +39,12 @@ test "a ^ is part of a label just if it's straight after a digit or a letter fro
   }
 }
 
+test "a label's ^ doesn't make a line of brackets, but a second ^ marks a column" {
+  expect refusal_of("  [ Fy^a\nA AC\n\n  Fy^a\nA GT\n\n  ] Fy^a\nA A")
+    == "4: an indented line has to be a ruler or brackets"
+  expect regions_of("  ^a^^b\nA ACGTA") == ["0-0 a^", "3-3 b"]
+}
+
 test "a bracket may stand just outside its letters" {
   expect regions_of(" [ a ]\n     [ b ]\nA ACG TAC") == ["0-2 a", "3-5 b"]
 }
