@@ -929,3 +929,13 @@ test "a label with a ^ is drawn whole in every block" with scenarios {
       """)
   })
 }
+
+test "a letter that's missing or doubled in the top row is blamed on that line" with scenarios {
+  with_tool(() => {
+    expect run_command("check -", input: "ref  245 ACGTA 250\nweak 245 ..T... 250\n")
+      == refused(1, "line 1: ref is printed as ending at 250, but ends at 249")
+    file = "ref  245 ACGTAC 250\nweak 245 ..T... 250\n\nref  251 GGGCT 254\nweak 251 .... 254\n"
+    expect run_command("check -", input: file)
+      == refused(1, "line 4: ref is printed as ending at 254, but ends at 255")
+  })
+}
