@@ -1,6 +1,6 @@
-import random
+import random { Rng }
 import ./helpers { refusal_of, sample_of }
-import ./samples { Layout, Number, nth_position }
+import ./samples { Layout, Number, Sample, Word, nth_position }
 
 fn rows_of(file: Str) -> List<Text> {
   read_alignment(file).rows.map(row => "{row.name} {row.start} {cells.spell(row.cells)}")
@@ -131,6 +131,56 @@ test "any one wrong count or ruler number is refused at its line" (seed: u64) {
       if not number.sets_start and number.letters.size == 1 and not number.may_be_zero {
         expect refused == index + 1
       }
+    }
+  }
+}
+
+// The index of each row's line in the file, with that row's name.
+fn row_lines(layout: Layout, sample: Sample) -> List<(Int, Text)> {
+  var found = List<(Int, Text)>()
+  for index, line in layout.lines {
+    some(:text(first)) = line.first() else continue
+    if sample.rows.any(row => row.name == first.trim_end()) {
+      found.push((index, first.trim_end()))
+    }
+  }
+
+  found
+}
+
+// Drops or doubles one of a line's marks, and returns it. A line never loses its only letter.
+fn slip(edit rng: Rng, edit line: List<Word>) -> u8 {
+  place = line.find_last_where(word => word is :text(_)) else panic("a row has marks")
+  :text(marks) = copy line[place] else panic("it's text")
+  var at = rng.below(marks.size)
+  while marks[at] == ' ' { at -= 1 }
+  may_drop = marks.bytes.count(mark => mark is not ' ' | '-') > 1
+  copies = if may_drop and rng.below(2) == 0 { 0 } else { 2 }
+  line[place] = :text("{marks[..at]}{marks[at..at + 1].repeat(copies)}{marks[at + 1..]}")
+  marks[at]
+}
+
+test "a dropped or doubled mark is refused at its line, unless no count shows it in the top row" (
+  seed: u64,
+) {
+  var rng = random.new(seed)
+  sample = samples.any_sample(edit rng)
+  layout = samples.any_layout(edit rng, sample)
+  lines = row_lines(layout, sample)
+
+  // A row by itself has no other to differ from in width.
+  if sample.rows.size == 1 { return }
+  for turn, (index, name) in lines {
+    var changed = copy layout
+    mark = slip(edit rng, edit changed.lines[index])
+    refused = refusal_of(changed.file())
+    if name != sample.rows[0].name {
+      expect refused.starts_with("{index + 1}: {name} has ")
+    } else if mark != '-' and layout.lines[index].last() is some(:number(count)) {
+      expect refused.starts_with("{index + 1}: {name} is printed as ending at {count.value}, ")
+    } else {
+      (next_index, next_name) = lines[turn + 1]
+      expect refused.starts_with("{next_index + 1}: {next_name} has ")
     }
   }
 }
