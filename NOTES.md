@@ -42,6 +42,8 @@
 - A file has to be UTF-8, with no control characters. A tab moves to the next multiple of 8.
 - Outside a comment, a no-break space or any other special space is refused.
 - Only the first mistake that's found in a file is reported, and nothing is printed before it.
+- Where a block's rows differ in width, a wrong count on the top row's line comes before the block's
+  other mistakes, and a dot in that line counts as a letter. That's not so if another row is on top.
 - A row's first position is at most 10^18 from zero.
 - The count before a row's first letter is believed. If that's the wrong one, the line that's named
   has another count or a ruler that disagrees with it. For the top row's, that may be a line of a

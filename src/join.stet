@@ -246,6 +246,48 @@ fn block_pieces(block: Block, names: Set<Text>) -> List<Piece> {
   lines.map(line => Piece { line, cells: fill_dots(line.marks, top) })
 }
 
+// The top row's pieces, from blocks that may not fit together. A dot counts as a letter here.
+fn top_pieces(blocks: [Block]) -> List<Piece> {
+  from blocks
+
+  var pieces = List<Piece>()
+  for block in blocks {
+    line = block.rows.first_where(each => each.name == blocks[0].rows[0].name) else continue
+    pieces.push(Piece { line, cells: fill_dots(line.marks, List.filled(line.marks.size, Cell.n)) })
+  }
+
+  pieces
+}
+
+// Checks the counts on just one of the top row's lines. The row's start may be on any of them.
+fn check_top_line(pieces: [Piece], index: Size) {
+  require index < pieces.size
+  claim if is_at_fault(pieces, 1, index) { fails }
+  claim if fails InvalidFile(refused) {
+    refused.line_number == pieces[index].line.line_number and blames(refused, pieces, 1)
+  }
+
+  line = pieces[index].line
+  start = find_start(pieces, 1) catch e {
+    if e.line_number == line.line_number { fail e }
+    return
+  }
+
+  earlier = pieces[..index].flat_map(piece => piece.cells)
+  own = pieces[index].cells
+  prove earlier == joined(pieces[..index])
+  prove is_at_fault(pieces, 1, index) == not has_right_counts(line, start, earlier, own)
+  (before, added) = (cells.letter_count(earlier), cells.letter_count(own))
+  prove before == without_gaps(earlier).size and added == without_gaps(own).size
+  prove every refused: InvalidFile {
+    if is_at_fault(pieces, 1, index) and refused.line_number == line.line_number {
+      blames(refused, pieces, 1)
+    }
+  }
+
+  check_counts(line, start, before, added)
+}
+
 // Sorts the blocks' lines into rows, and fills in their dots.
 fn gather(blocks: [Block]) -> List<List<Piece>> {
   require not blocks.is_empty()
@@ -261,6 +303,12 @@ fn gather(blocks: [Block]) -> List<List<Piece>> {
       every line in blocks[at].rows {
         any pieces in rows { pieces[at].line == line }
       }
+    }
+
+    // Widths are compared with the top row's, so first see whether its counts show it to be wrong.
+    is_uneven = block.rows.any(line => line.marks.size != block.width())
+    if is_uneven and block.rows[0].name == blocks[0].rows[0].name {
+      check_top_line(top_pieces(blocks), done)
     }
 
     spec earlier = rows

@@ -68,6 +68,33 @@ test "blocks that don't fit together are refused" {
     == "2: A is in this block twice, and blocks need a blank line between"
 }
 
+test "where rows differ in width, a wrong count on the top row's line comes first" {
+  expect refusal_of("A AC 2\nB ..\n\nA 4 GT\nB .")
+    == "4: A is printed as starting at 4, but starts at 3"
+  expect refusal_of("A 0 AC\nB .") == "1: a row can't start at position 0"
+
+  // That's so whatever else is wrong in this block or a later one.
+  rest = each("A ..\nB .", "B . 9", "B .\n\nB .\nA C", "B .\n\nA .\nB .", "B .\n\nC A")
+  expect refusal_of("A AC 3\n{rest}") == "1: A is printed as ending at 3, but ends at 2"
+  expect refusal_of("A A. 3\nB .") == "1: A is printed as ending at 3, but ends at 2"
+}
+
+test "a top line of gaps over a wider row is checked by the start that a later block gives" {
+  later = each("A 7 C\nB .", "B C\nA 7 C")
+  expect refusal_of("A - 3\nB AC\n\n{later}") == "1: A is printed as ending at 3, but ends at 6"
+  expect refusal_of("A - 6\nB AC\n\n{later}") == "2: B has 2 columns, but the top row has 1"
+}
+
+test "if the top row's line has no wrong count, the row of another width is named" {
+  top = each("A GT", "A 3 GT 4", "A 3 G.")
+  expect refusal_of("A AC {each("", "9")}\nB ..\n\n{top}\nB . 9")
+    == "5: B has 1 column, but the top row has 2"
+  expect refusal_of("A 0 AC\nB ..\n\n{top}\nB .") == "5: B has 1 column, but the top row has 2"
+
+  // B's counts are right, though they'd be wrong for A.
+  expect refusal_of("A AC\nB .-\n\nB 2 G 2\nA GT") == "5: A has 2 columns, but the top row has 1"
+}
+
 test "a right file is accepted and gives the same rows, however it's laid out" (seed: u64) {
   var rng = random.new(seed)
   sample = samples.any_sample(edit rng)
