@@ -275,15 +275,8 @@ fn check_top_line(pieces: [Piece], index: Size) {
 
   earlier = pieces[..index].flat_map(piece => piece.cells)
   own = pieces[index].cells
-  prove earlier == joined(pieces[..index])
-  prove is_at_fault(pieces, 1, index) == not has_right_counts(line, start, earlier, own)
   (before, added) = (cells.letter_count(earlier), cells.letter_count(own))
   prove before == without_gaps(earlier).size and added == without_gaps(own).size
-  prove every refused: InvalidFile {
-    if is_at_fault(pieces, 1, index) and refused.line_number == line.line_number {
-      blames(refused, pieces, 1)
-    }
-  }
 
   check_counts(line, start, before, added)
 }

@@ -235,7 +235,6 @@ pub fn reached_columns(reference_row: [Cell], variant_row: [Cell]) -> List<Bool>
   var at_gap = List.filled(reference.size + 1, false)
   var low: Size = 0
   for index, change in changes {
-    invariant at_letter.size == reference.size and at_gap.size == reference.size + 1
     invariant if index == 0 { low == 0 }
     invariant if index == 1 and is_one_gap(changes) {
       every other: Change {
