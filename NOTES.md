@@ -1,10 +1,10 @@
 # Notes
 
 ## Open questions
-- **Is this how `--rightmost` should treat several differences in one repeat?** Moving each to the
-  repeat's end could break rule 2, so none passes the next difference, wherever that is now named.
-  Against CAAAAT, `C-AGAT` has `3delA` and `4A>G`, and `C-A-AT` has `4delA` and `5delA`, which stay
-  two lines. Two insertions may likewise end up at one place, where they go in the order listed.
+- **Should a row also be named at the position where its gap is drawn, if the gap could slide
+  away?** It isn't, as the ticket says. But with `ref ACCCGT` and `x A-CCGT`, `pick` chooses 2 with
+  no warning. An assay that calls this gap at 4 gives a donor with ref + x a plain C at 2, and
+  `type` then lists only `ref + ref`, with no warning either.
 
 ## Rules that must always hold
 1. A difference is named by its true reference position: gaps in the reference never advance the
@@ -26,8 +26,8 @@
 12. With `--rightmost`, a variant's only difference gets the same name wherever in the repeat it's
     drawn.
 13. Only `diff --rightmost` moves a name. Without it, a difference is named where it's drawn.
-14. If a row's only difference could slide to a listed or picked position, and isn't drawn there, I'm
-    warned.
+14. If a row's only difference could slide to a listed or picked position, and isn't drawn there,
+    I'm warned.
 15. The warnings change no pair, count or picked position.
 16. A label with a `^` is the same after redrawing, at any width.
 
@@ -39,6 +39,10 @@
 - `--rightmost` moves only over known letters that match, so an unknown letter in either row ends a
   repeat, and a line that's listed as unknown never moves. One among an insertion's or a deletion's
   own letters is carried along: in CANAT, `2_3delAN` becomes `3_4delNA`.
+- Under `--rightmost`, no change passes the next difference, wherever that is now named. Against
+  CAAAAT, `C-A-AT` has `4delA` and `5delA`. Two insertions may end up at one place, where they go in
+  the order listed.
+- An insertion that could slide to where another of its row's is drawn gets a warning there.
 - A file has to be UTF-8, with no control characters. A tab moves to the next multiple of 8.
 - Outside a comment, a no-break space or any other special space is refused.
 - Only the first mistake that's found in a file is reported, and nothing is printed before it.
