@@ -1,4 +1,4 @@
-import ./helpers { refusal_of }
+import ./testing/helpers { refusal_of }
 import ./join
 
 fn regions_of(file: Str) -> List<Text> {

@@ -1,4 +1,4 @@
-import ./helpers { cells_of }
+import ./testing/helpers { cells_of }
 import ./repeats
 
 fn listed(reference: Str, variant: Str, start: Start = 1) -> List<Text> {

@@ -1,6 +1,6 @@
 import random
-import ./helpers { sample_of }
-import ./samples { Sample }
+import ./testing/helpers { as_text }
+import ./testing/generator { TextAlignment }
 
 fn redrawn(file: Str, width: Width) -> Text { draw(join.read_alignment(file), width) }
 
@@ -107,13 +107,13 @@ test "any reference and any width read back as the same rows and regions" (
 
 test "a file in any layout keeps its rows and regions when it's redrawn" (seed: u64) {
   var rng = random.new(seed)
-  sample = samples.any_sample(edit rng)
-  var alignment = join.read_alignment(samples.any_layout(edit rng, sample).file())
-  top = sample.rows[rng.below(sample.rows.size)]
+  made_up = generator.any_text_alignment(edit rng)
+  var alignment = join.read_alignment(generator.any_layout(edit rng, made_up).file())
+  top = made_up.rows[rng.below(made_up.rows.size)]
   expect alignment.change_reference(top.name)
-  rows = [top] + sample.rows.filter(row => row != top)
-  expect sample_of(join.read_alignment(draw(alignment, 1 + rng.below(45))))
-    == Sample { ..sample, rows }
+  rows = [top] + made_up.rows.filter(row => row != top)
+  expect as_text(join.read_alignment(draw(alignment, 1 + rng.below(45))))
+    == TextAlignment { ..made_up, rows }
 }
 
 test "a label with a ^ is the same after redrawing, at any width" {

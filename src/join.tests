@@ -1,6 +1,6 @@
 import random { Rng }
-import ./helpers { refusal_of, sample_of }
-import ./samples { Layout, Number, Sample, Word, nth_position }
+import ./testing/helpers { refusal_of, as_text }
+import ./testing/generator { Layout, Number, TextAlignment, Word, nth_position }
 
 fn rows_of(file: Str) -> List<Text> {
   read_alignment(file).rows.map(row => "{row.name} {row.start} {cells.spell(row.cells)}")
@@ -97,9 +97,9 @@ test "if the top row's line has no wrong count, the row of another width is name
 
 test "a right file is accepted and gives the same rows, however it's laid out" (seed: u64) {
   var rng = random.new(seed)
-  sample = samples.any_sample(edit rng)
-  file = samples.any_layout(edit rng, sample).file()
-  expect sample_of(read_alignment(file)) == sample
+  made_up = generator.any_text_alignment(edit rng)
+  file = generator.any_layout(edit rng, made_up).file()
+  expect as_text(read_alignment(file)) == made_up
 }
 
 // Each number in the file, with its line's number.
@@ -142,7 +142,7 @@ fn refused_line(file: Str) -> Int? {
 
 test "any one wrong count or ruler number is refused at its line" (seed: u64) {
   var rng = random.new(seed)
-  layout = samples.any_layout(edit rng, samples.any_sample(edit rng))
+  layout = generator.any_layout(edit rng, generator.any_text_alignment(edit rng))
   for index, line in layout.lines {
     for place, word in line {
       :number(number) = word else continue
@@ -163,11 +163,11 @@ test "any one wrong count or ruler number is refused at its line" (seed: u64) {
 }
 
 // The index of each row's line in the file, with that row's name.
-fn row_lines(layout: Layout, sample: Sample) -> List<(Int, Text)> {
+fn row_lines(layout: Layout, made_up: TextAlignment) -> List<(Int, Text)> {
   var found = List<(Int, Text)>()
   for index, line in layout.lines {
     some(:text(first)) = line.first() else continue
-    if sample.rows.any(row => row.name == first.trim_end()) {
+    if made_up.rows.any(row => row.name == first.trim_end()) {
       found.push((index, first.trim_end()))
     }
   }
@@ -191,17 +191,17 @@ test "a dropped or doubled mark is refused at its line, unless no count shows it
   seed: u64,
 ) {
   var rng = random.new(seed)
-  sample = samples.any_sample(edit rng)
-  layout = samples.any_layout(edit rng, sample)
-  lines = row_lines(layout, sample)
+  made_up = generator.any_text_alignment(edit rng)
+  layout = generator.any_layout(edit rng, made_up)
+  lines = row_lines(layout, made_up)
 
   // A row by itself has no other to differ from in width.
-  if sample.rows.size == 1 { return }
+  if made_up.rows.size == 1 { return }
   for turn, (index, name) in lines {
     var changed = copy layout
     mark = slip(edit rng, edit changed.lines[index])
     refused = refusal_of(changed.file())
-    if name != sample.rows[0].name {
+    if name != made_up.rows[0].name {
       expect refused.starts_with("{index + 1}: {name} has ")
     } else if mark != '-' and layout.lines[index].last() is some(:number(count)) {
       expect refused.starts_with("{index + 1}: {name} is printed as ending at {count.value}, ")
@@ -214,13 +214,13 @@ test "a dropped or doubled mark is refused at its line, unless no count shows it
 
 test "leaving out a first count that equals the top row's start changes nothing" (seed: u64) {
   var rng = random.new(seed)
-  sample = samples.any_sample(edit rng)
-  var layout = samples.any_layout(edit rng, sample)
+  made_up = generator.any_text_alignment(edit rng)
+  var layout = generator.any_layout(edit rng, made_up)
   original = read_alignment(layout.file())
   for edit line in layout.lines {
     line.retain(word => {
       :number(number) = word else return true
-      not (number.row > 0 and number.sets_start and number.value == sample.rows[0].start)
+      not (number.row > 0 and number.sets_start and number.value == made_up.rows[0].start)
     })
   }
 
@@ -235,8 +235,8 @@ test "a file that looks the same is read the same, or refused at the line that d
   seed: u64,
 ) {
   var rng = random.new(seed)
-  sample = samples.any_sample(edit rng)
-  lines = samples.any_layout(edit rng, sample).file().lines().map(line => "{line}")
+  made_up = generator.any_text_alignment(edit rng)
+  lines = generator.any_layout(edit rng, made_up).file().lines().map(line => "{line}")
   spaces = other_spaces.char_list()
   for index, line in lines {
     words = line.split(' ').list()
@@ -248,7 +248,7 @@ test "a file that looks the same is read the same, or refused at the line that d
     file = changed.join("\n")
     match refused_line(file) {
       some(line_number) => expect line_number == index + 1 and not line.starts_with("#")
-      none => expect sample_of(read_alignment(file)) == sample
+      none => expect as_text(read_alignment(file)) == made_up
     }
   }
 }

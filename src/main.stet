@@ -75,7 +75,7 @@ fn type_samples(path: Path?, samples_path: Path?, reference: Text?) {
   top = alignment.reference()
   names = numbering.column_names(top.start, top.cells)
   contents = read_file(samples_path)
-  samples = sheet.read_sheet(contents, names) catch e {
+  listed = sheet.read_sheet(contents, names) catch e {
     reason = system.unquoted_line(e.reason)
     fail Failure {
       exit_code: invalid_file,
@@ -84,9 +84,9 @@ fn type_samples(path: Path?, samples_path: Path?, reference: Text?) {
   }
 
   // One sample may have a line for every two rows, so the answers aren't all kept in memory.
-  print(report.heading(top) + report.repeat_warnings(alignment, samples.columns))
-  for donor in samples.donors {
-    print("\n{report.typed_donor(alignment.rows, names, donor)}")
+  print(report.heading(top) + report.repeat_warnings(alignment, listed.columns))
+  for sample in listed.samples {
+    print("\n{report.typed_sample(alignment.rows, names, sample)}")
   }
 }
 

@@ -1,10 +1,10 @@
 // These tests run the real main on a simulated machine.
 import random { Rng }
 import server/scenarios { CommandResult, run_command, write_file }
-import ./samples { nth_position }
+import ./testing/generator { nth_position }
 
-const sample = """
-  # A sample with every part of the format.
+const example = """
+  # A file with every part of the format.
             10
           ..|....|..
           [exon1][==  exon 2
@@ -22,7 +22,7 @@ const sample = """
   """
 
 fn with_tool(scene: fn()) {
-  files: [(Str, [u8])] = [("sample", sample)]
+  files: [(Str, [u8])] = [("example", example)]
   scenarios.run(main, autostart: false, files: files, scene)
 }
 
@@ -34,7 +34,7 @@ fn refused(exit_code: u8, reason: Str) -> CommandResult {
 
 test "check lists the rows" with scenarios {
   with_tool(() => {
-    expect run_command("check sample") == printed("""
+    expect run_command("check example") == printed("""
       4 rows of 14 columns. No printed count is wrong.
 
       row    positions  letters  unknown
@@ -51,7 +51,7 @@ test "check lists the rows" with scenarios {
 
 test "diff lists each variant's differences, with their regions" with scenarios {
   with_tool(() => {
-    expect run_command("diff sample") == printed("""
+    expect run_command("diff example") == printed("""
       Reference: ref, positions 8 to 19
 
       one: 1 substitution, 0 insertions, 2 deletions, 9 matches
@@ -85,14 +85,14 @@ test "diff numbers by the chosen reference" with scenarios {
         substitution  3A>G
         unknown       4?
       """)
-    expect run_command("diff sample --reference four") == refused(2, "no row is named four")
+    expect run_command("diff example --reference four") == refused(2, "no row is named four")
   })
 }
 
 test "draw puts the chosen reference on top, at the chosen width" with scenarios {
   with_tool(() => {
-    expect run_command("draw sample -r two -w 8") == printed("""
-      # A sample with every part of the format.
+    expect run_command("draw example -r two -w 8") == printed("""
+      # A file with every part of the format.
 
                [=====] exon1
                  ^ site
@@ -114,14 +114,14 @@ test "draw puts the chosen reference on top, at the chosen width" with scenarios
       """)
     expect run_command("draw -", input: "a {"-".repeat(61)}")
       == printed("a    {"-".repeat(60)}\n\na    -")
-    expect run_command("draw sample --width 0").exit_code == 2
+    expect run_command("draw example --width 0").exit_code == 2
   })
 }
 
 test "pick shows each row at the picked positions, and the rows that are left alike"
     with scenarios {
   with_tool(() => {
-    expect run_command("pick sample") == printed("""
+    expect run_command("pick example") == printed("""
       Reference: ref, positions 8 to 19
       Picked: 2 positions
 
@@ -207,7 +207,7 @@ test "a bad file exits with 1, and a bad command with 2" with scenarios {
     expect run_command("check -", input: "a AC-T 4")
       == refused(1, "line 1: a is printed as ending at 4, but ends at 3")
     expect run_command("check missing") == refused(2, "\"missing\": no such file or folder")
-    expect run_command(each("", "check", "nothing sample")).exit_code == 2
+    expect run_command(each("", "check", "nothing example")).exit_code == 2
   })
 }
 
@@ -374,13 +374,13 @@ test "type checks FILE first, and either file may be standard input, but not bot
     write_file("calls", "position 2\nd1 C")
     expect run_command("type - calls", input: "a AC")
       == printed("Reference: a, positions 1 to 2\n\nd1: 1 matching, 0 possible\n  a + a")
-    expect run_command("type - {each("sample", "missing")}", input: "a AC 3")
+    expect run_command("type - {each("example", "missing")}", input: "a AC 3")
       == refused(1, "line 1: a is printed as ending at 3, but ends at 2")
     expect run_command("type - -", input: "a AC 3")
       == refused(2, "FILE and SAMPLES can't both be -")
-    expect run_command("type sample missing") == refused(2, "\"missing\": no such file or folder")
+    expect run_command("type example missing") == refused(2, "\"missing\": no such file or folder")
     expect typed(alleles, "", "--reference four") == refused(2, "no row is named four")
-    expect run_command("type sample").exit_code == 2
+    expect run_command("type example").exit_code == 2
   })
 }
 
@@ -722,7 +722,7 @@ test "a change doesn't move past another difference or an unknown letter" with s
 
 test "the other commands refuse --rightmost" with scenarios {
   with_tool(() => {
-    command = each("check sample", "draw sample", "pick sample", "type sample -")
+    command = each("check example", "draw example", "pick example", "type example -")
     expect run_command("{command} --rightmost")
       == refused(2, "unknown option --rightmost (see --help)")
   })

@@ -1,4 +1,4 @@
-import ./helpers { cells_of }
+import ./testing/helpers { cells_of }
 
 fn best(rows: [Str], pairs: [(Size, Size)]) -> Size? {
   best_column(rows.map(row => cells_of(row)), pairs.map(((one, other)) => Pair { one, other }))

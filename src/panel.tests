@@ -1,4 +1,4 @@
-import ./helpers { cells_of }
+import ./testing/helpers { cells_of }
 
 fn picked(rows: [Str]) -> Panel { pick(rows.map(row => cells_of(row)), rows[0].size) }
 

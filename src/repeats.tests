@@ -1,4 +1,4 @@
-import ./helpers { cells_of }
+import ./testing/helpers { cells_of }
 
 fn placed_in(reference: Str, variant: Str) -> List<Change> {
   (top, below) = (cells_of(reference), cells_of(variant))

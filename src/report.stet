@@ -7,7 +7,7 @@ import ./next_test
 import ./numbering { position }
 import ./panel { Pair }
 import ./repeats
-import ./sheet { Donor }
+import ./sheet { Sample }
 import ./typing { Group }
 
 fn span(row: Row) -> Text {
@@ -187,15 +187,15 @@ fn position_list(title: Str, columns: [Size], column_names: [Text]) -> Text {
   "  {title} {columns.map(column => column_names[column][..]).join(", ")}"
 }
 
-pub fn typed_donor(rows: [Row], column_names: [Text], donor: Donor) -> Text {
-  if donor.calls.is_empty() { return "{donor.name}: no calls\n" }
+pub fn typed_sample(rows: [Row], column_names: [Text], sample: Sample) -> Text {
+  if sample.calls.is_empty() { return "{sample.name}: no calls\n" }
   grid = rows.map(row => row.cells)
-  typed = typing.type_sample(grid, donor.calls)
+  typed = typing.type_sample(grid, sample.calls)
   names = typed.groups.map(group => group_name(group, rows))
   matching = typed.pair_count(:matching)
   possible = typed.pair_count(:possible)
 
-  var text = "{donor.name}: {matching.with_commas()} matching, {possible.with_commas()} possible\n"
+  var text = "{sample.name}: {matching.with_commas()} matching, {possible.with_commas()} possible\n"
   if matching + possible == 0 { text.add("  No pair fits. The nearest are:\n") }
   for verdict in typing.Verdict.all {
     for line in typed.lines {

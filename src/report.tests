@@ -2,17 +2,17 @@
 import random { Rng }
 import ./join
 import ./numbering
-import ./samples { Sample, Sequence, nth_position, ungapped }
+import ./testing/generator { TextAlignment, Sequence, nth_position, ungapped }
 import ./sheet
 
 // Reads a made-up file, and moves any one of its rows to the top.
-fn any_alignment(seed: u64) -> (Alignment, Sample) {
+fn any_alignment(seed: u64) -> (Alignment, TextAlignment) {
   var rng = random.new(seed)
-  sample = samples.any_sample(edit rng)
-  var alignment = join.read_alignment(samples.any_layout(edit rng, sample).file())
-  top = sample.rows[rng.below(sample.rows.size)]
+  made_up = generator.any_text_alignment(edit rng)
+  var alignment = join.read_alignment(generator.any_layout(edit rng, made_up).file())
+  top = made_up.rows[rng.below(made_up.rows.size)]
   expect alignment.change_reference(top.name)
-  (alignment, Sample { ..sample, rows: [top] + sample.rows.filter(row => row != top) })
+  (alignment, TextAlignment { ..made_up, rows: [top] + made_up.rows.filter(row => row != top) })
 }
 
 // The position of the last letter before the column `end`.
@@ -22,8 +22,8 @@ fn position_before(row: Sequence, end: Int) -> Int {
 
 fn has_known_letter(symbols: Str) -> Bool { symbols.bytes.any(symbol => "ACGT".has(symbol)) }
 
-fn model_labels(sample: Sample, first: Int, last: Int) -> Text {
-  sample.spans
+fn model_labels(made_up: TextAlignment, first: Int, last: Int) -> Text {
+  made_up.spans
     .filter(span => max(span.first, first) <= min(span.last, last))
     .map(span => span.label)
     .join(", ")
@@ -104,11 +104,11 @@ fn Drawing.slide(edit self, first: Int, last: Int) -> Bool {
 
 // The name and the regions of each run that can be redrawn further right, by its first column.
 fn model_moves(
-  sample: Sample,
+  made_up: TextAlignment,
   variant: Sequence,
   runs: [(Shape, Int, Int)],
 ) -> Map<Int, (Text, Text)> {
-  top = sample.rows[0]
+  top = made_up.rows[0]
   columns = List.filled_by(top.symbols.size, column => Int(column))
   used = used_columns(top, variant)
   letter_columns = columns.filter(column => top.symbols[column] != '-')
@@ -129,9 +129,9 @@ fn model_moves(
       moves[drawn_first] = (
         name,
         if shape is :inserted {
-          model_labels(sample, letter_columns[before - 1], letter_columns[before - 1])
+          model_labels(made_up, letter_columns[before - 1], letter_columns[before - 1])
         } else {
-          model_labels(sample, letter_columns[before], letter_columns[before + last - first])
+          model_labels(made_up, letter_columns[before], letter_columns[before + last - first])
         },
       )
     }
@@ -144,8 +144,12 @@ fn model_regions(labels: Str) -> Text {
   if labels.is_empty() { "" } else { "  in {labels}" }
 }
 
-fn model_differences(sample: Sample, variant: Sequence, is_rightmost: Bool = false) -> Text {
-  top = sample.rows[0]
+fn model_differences(
+  made_up: TextAlignment,
+  variant: Sequence,
+  is_rightmost: Bool = false,
+) -> Text {
+  top = made_up.rows[0]
   var runs = List<(Shape, Int, Int)>(), matches = 0
   for column, symbol in top.symbols.bytes {
     if symbol == '-' and variant.symbols[column] == '-' { continue }
@@ -158,14 +162,14 @@ fn model_differences(sample: Sample, variant: Sequence, is_rightmost: Bool = fal
     }
   }
 
-  moves = model_moves(sample, variant, runs)
+  moves = model_moves(made_up, variant, runs)
   var kinds = List<Text>(), lines = ""
   for (_, first, last) in runs.filter(run => run.0 is not :same) {
     (kind, name) = model_name(top, variant, first, last + 1)
     if is_rightmost and moves.get(first) is some((moved, labels)) {
       lines.add("  {kind.pad_end(14)}{moved}{model_regions(labels)}  drawn as {name}\n")
     } else {
-      lines.add("  {kind.pad_end(14)}{name}{model_regions(model_labels(sample, first, last))}\n")
+      lines.add("  {kind.pad_end(14)}{name}{model_regions(model_labels(made_up, first, last))}\n")
     }
 
     kinds.push(kind)
@@ -182,16 +186,17 @@ fn model_differences(sample: Sample, variant: Sequence, is_rightmost: Bool = fal
 }
 
 test "diff prints what a plain model does" (seed: u64) {
-  (alignment, sample) = any_alignment(seed)
-  variants = sample.rows[1..].map(variant => model_differences(sample, variant))
-  expect all_differences(alignment) == model_heading(sample.rows[0]) + variants.join("")
+  (alignment, made_up) = any_alignment(seed)
+  variants = made_up.rows[1..].map(variant => model_differences(made_up, variant))
+  expect all_differences(alignment) == model_heading(made_up.rows[0]) + variants.join("")
 }
 
 test "diff --rightmost prints what a model that redraws the gaps does" (seed: u64) {
-  (alignment, sample) = any_alignment(seed)
-  variants = sample.rows[1..].map(variant => model_differences(sample, variant, is_rightmost: true))
+  (alignment, made_up) = any_alignment(seed)
+  variants =
+    made_up.rows[1..].map(variant => model_differences(made_up, variant, is_rightmost: true))
   expect all_differences(alignment, is_rightmost: true)
-    == model_heading(sample.rows[0]) + variants.join("")
+    == model_heading(made_up.rows[0]) + variants.join("")
 }
 
 // Redraws each of a variant's gaps on its own, as far to the right as it goes. Returns the columns
@@ -224,10 +229,10 @@ fn mirrored(row: Sequence) -> Sequence {
   Sequence { ..row, symbols: row.symbols.bytes.reversed().utf8_lossy() }
 }
 
-fn model_warnings(sample: Sample, columns: [Int]) -> Text {
-  top = sample.rows[0]
+fn model_warnings(made_up: TextAlignment, columns: [Int]) -> Text {
+  top = made_up.rows[0]
   var named = List.filled(top.symbols.size, List<Text>())
-  for row in sample.rows {
+  for row in made_up.rows {
     leftward =
       reached_rightward(mirrored(top), mirrored(row)).map(column => named.size - 1 - column)
     for column in leftward + reached_rightward(top, row) { named[column].push_unique(row.name) }
@@ -244,10 +249,10 @@ fn model_warnings(sample: Sample, columns: [Int]) -> Text {
 }
 
 test "every column is warned of as by a model that redraws the gaps" (seed: u64) {
-  (alignment, sample) = any_alignment(seed)
+  (alignment, made_up) = any_alignment(seed)
   columns = List.filled_by(alignment.width(), column => Int(column))
   expect repeat_warnings(alignment, columns.map(column => Size(column)))
-    == model_warnings(sample, columns)
+    == model_warnings(made_up, columns)
 }
 
 // The column that a reader would take a name such as 259 or 259.1 to mean.
@@ -267,12 +272,12 @@ fn is_told_apart(one: Sequence, other: Sequence, columns: [Int]) -> Bool {
   })
 }
 
-fn model_table(sample: Sample, names: [Text], columns: [Int]) -> Text {
+fn model_table(made_up: TextAlignment, names: [Text], columns: [Int]) -> Text {
   if columns.is_empty() { return "" }
   var lines: List<List<Text>> = [["position"] + names]
-  regions = columns.map(column => model_labels(sample, column, column))
+  regions = columns.map(column => model_labels(made_up, column, column))
   if regions.any(labels => labels != "") { lines.push(["region"] + regions) }
-  for row in sample.rows {
+  for row in made_up.rows {
     lines.push([row.name] + columns.map(column => "{Char(row.symbols[column])}"))
   }
 
@@ -284,8 +289,8 @@ fn titled(title: Str, lines: Str) -> Text {
 }
 
 test "the positions that pick prints tell apart every two rows that it doesn't list" (seed: u64) {
-  (alignment, sample) = any_alignment(seed)
-  top = sample.rows[0]
+  (alignment, made_up) = any_alignment(seed)
+  top = made_up.rows[0]
   text = picked_positions(alignment)
   header = text.lines().first_where(line => line.starts_with("position ")) else "position"
   names: List<Text> = header.words().list()[1..].map(name => "{name}")
@@ -293,13 +298,13 @@ test "the positions that pick prints tell apart every two rows that it doesn't l
   all_columns = List.filled_by(top.symbols.size, column => Int(column))
 
   var alike = "", misaligned = ""
-  for index, row in sample.rows {
-    for later in sample.rows[index + 1..] {
+  for index, row in made_up.rows {
+    for later in made_up.rows[index + 1..] {
       expect is_told_apart(row, later, columns) == is_told_apart(row, later, all_columns)
       if not is_told_apart(row, later, columns) { alike.add("  {row.name} and {later.name}\n") }
     }
 
-    for earlier in sample.rows[..index] {
+    for earlier in made_up.rows[..index] {
       if only_gaps_differ(earlier, row) { misaligned.add("  {earlier.name} and {row.name}\n") }
     }
   }
@@ -307,8 +312,8 @@ test "the positions that pick prints tell apart every two rows that it doesn't l
   expect text
     == model_heading(top)
       + "Picked: {columns.size.with_noun("position")}\n"
-      + model_warnings(sample, columns)
-      + model_table(sample, names, columns)
+      + model_warnings(made_up, columns)
+      + model_table(made_up, names, columns)
       + titled("No position tells these apart:", alike)
       + titled("These differ only in where their gaps are drawn:", misaligned)
 }
@@ -433,7 +438,7 @@ fn model_typing(rows: [Sequence], calls: [Text]) -> Text {
 
 // Some rows are deleted genes, and most calls are ones that two of the rows could give.
 fn any_assay(edit rng: Rng) -> (List<Sequence>, List<Text>) {
-  var rows = samples.any_sample(edit rng).rows
+  var rows = generator.any_text_alignment(edit rng).rows
   width = rows[0].symbols.size
   for edit row in rows {
     if rng.below(6) == 0 {
@@ -455,7 +460,7 @@ fn any_assay(edit rng: Rng) -> (List<Sequence>, List<Text>) {
 // Writes both files, with the positions in any order and named by `top`, and types the sample.
 fn printed_typing(edit rng: Rng, rows: [Sequence], top: Sequence, calls: [Text]) -> Text {
   var alignment =
-    join.read_alignment(samples.any_layout(edit rng, Sample { rows, spans: [] }).file())
+    join.read_alignment(generator.any_layout(edit rng, TextAlignment { rows, spans: [] }).file())
   expect alignment.change_reference(top.name)
 
   var order = List.filled_by(calls.size, column => column)
@@ -463,7 +468,7 @@ fn printed_typing(edit rng: Rng, rows: [Sequence], top: Sequence, calls: [Text])
   positions = order.map(column => model_column_name(top, column))
   file = "position {positions.join(" ")}\nd1 {order.map(column => calls[column]).join(" ")}"
   names = numbering.column_names(alignment.reference().start, alignment.reference().cells)
-  typed_donor(alignment.rows, names, sheet.read_sheet(file, names).donors[0])
+  typed_sample(alignment.rows, names, sheet.read_sheet(file, names).samples[0])
 }
 
 test "type prints what a plain model does" (seed: u64) {

@@ -1,4 +1,4 @@
-import ./helpers { refusal_of }
+import ./testing/helpers { refusal_of }
 
 test "a number labels its tick, or else the letter under its last digit" {
   ruler = each("     100", "     100\n       |", "      100\n       |", "     ..|..\n       100")

@@ -5,10 +5,10 @@ import ./calls { Call }
 pub data Called { column: Size, call: Call }
 
 // The calls go from left to right, and leave out the positions that weren't called.
-pub data Donor { name: Text, calls: List<Called> }
+pub data Sample { name: Text, calls: List<Called> }
 
 // `columns` has those of all the listed positions, called or not, from left to right.
-pub data Sheet { columns: List<Size>, donors: List<Donor> }
+pub data Sheet { columns: List<Size>, samples: List<Sample> }
 
 fn read_columns(words: [Str], column_names: [Text], line_number: Int) -> List<Size> {
   if words[0] != "position" or words.size < 2 {
@@ -44,7 +44,7 @@ fn check_cells(raw: [u8], line_number: Int) {
   }
 }
 
-fn read_donor(words: [Str], columns: [Size], line_number: Int) -> Donor {
+fn read_sample(words: [Str], columns: [Size], line_number: Int) -> Sample {
   name = words[0]
   if words.size - 1 != columns.size {
     found = (words.size - 1).with_noun("call")
@@ -61,11 +61,11 @@ fn read_donor(words: [Str], columns: [Size], line_number: Int) -> Donor {
     called.push(Called { column: columns[index], call })
   }
 
-  Donor { name, calls: called.sorted_by(each => each.column) }
+  Sample { name, calls: called.sorted_by(each => each.column) }
 }
 
 pub fn read_sheet(file: [u8], column_names: [Text]) -> Sheet {
-  var columns = List<Size>(), donors = List<Donor>(), names = Set<Text>()
+  var columns = List<Size>(), samples = List<Sample>(), names = Set<Text>()
   for index, raw in blocks.raw_lines(file) {
     line_number = index + 1
     line = blocks.clean_line(raw, line_number, has_comments: false)
@@ -80,7 +80,7 @@ pub fn read_sheet(file: [u8], column_names: [Text]) -> Sheet {
       }
 
       names.add(words[0])
-      donors.push(read_donor(words, columns, line_number))
+      samples.push(read_sample(words, columns, line_number))
     }
   }
 
@@ -88,5 +88,5 @@ pub fn read_sheet(file: [u8], column_names: [Text]) -> Sheet {
     fail InvalidFile { line_number: 1, reason: "the file has no positions" }
   }
 
-  Sheet { columns: columns.sorted(), donors }
+  Sheet { columns: columns.sorted(), samples }
 }

@@ -1,4 +1,4 @@
-import ./helpers { calls_of }
+import ./testing/helpers { calls_of }
 
 const names: List<Text> = ["-1", "1", "1.1", "2"]
 
@@ -10,17 +10,17 @@ fn refusal_of(file: [u8]) -> Text {
 test "calls are put in the columns' order, without those that weren't made" {
   file = "\u{feff}\n position\t2  -1 1.1\r\n \t\r\n#12 y ? -/A\n\tposition\tN\tn \t?"
   expect read_sheet(file, names).columns == [0, 2, 3]
-  expect read_sheet(file, names).donors == [
-    Donor {
+  expect read_sheet(file, names).samples == [
+    Sample {
       name: "#12",
       calls: [
         Called { column: 2, call: Call { one: :gap, other: :a } },
         Called { column: 3, call: Call { one: :c, other: :t } },
       ],
     },
-    Donor { name: "position", calls: [] },
+    Sample { name: "position", calls: [] },
   ]
-  expect read_sheet("position 1\n", names) == Sheet { columns: [1], donors: [] }
+  expect read_sheet("position 1\n", names) == Sheet { columns: [1], samples: [] }
 }
 
 test "the first line has to be the word position and some positions" {
@@ -77,11 +77,11 @@ test "a spreadsheet's row is read cell by cell, or else refused at its line" {
   line = row.map(entry => entry.text).join("\t")
   file = "{header.join("\t")}\n{line}{each("", "\r\n")}"
   if row.all(entry => entry.word != "") {
-    donor = read_sheet(file, names).donors[0]
-    expect donor.name == row[0].word
-    expect donor.calls == calls_of(row[1..].map(entry => entry.word).join(" "))
+    sample = read_sheet(file, names).samples[0]
+    expect sample.name == row[0].word
+    expect sample.calls == calls_of(row[1..].map(entry => entry.word).join(" "))
   } else if line.is_blank() {
-    expect read_sheet(file, names).donors == []
+    expect read_sheet(file, names).samples == []
   } else {
     expect refusal_of(file).starts_with("2: ")
   }

@@ -1,4 +1,4 @@
-import ./helpers { calls_of, cells_of }
+import ./testing/helpers { calls_of, cells_of }
 
 fn typed(rows: [Str], words: Str) -> Typing {
   type_sample(rows.map(row => cells_of(row)), calls_of(words))

@@ -1,9 +1,9 @@
-import ./alignment { Alignment }
-import ./calls { Call }
-import ./cells { Cell }
-import ./join
-import ./samples { Sample, Sequence, Span }
-import ./sheet { Called }
+import ../alignment { Alignment }
+import ../calls { Call }
+import ../cells { Cell }
+import ../join
+import ./generator { TextAlignment, Sequence, Span }
+import ../sheet { Called }
 
 // Why a file is refused, as "LINE: REASON".
 pub fn refusal_of(file: [u8]) -> Text {
@@ -26,8 +26,8 @@ pub fn calls_of(words: Str) -> List<Called> {
   called
 }
 
-pub fn sample_of(alignment: Alignment) -> Sample {
-  Sample {
+pub fn as_text(alignment: Alignment) -> TextAlignment {
+  TextAlignment {
     rows: alignment.rows.map(row => Sequence {
       name: row.name,
       start: row.start,

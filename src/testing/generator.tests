@@ -6,7 +6,9 @@ import unicode
 // `symbols` has a capital, a ? or a dash for each column.
 pub data Sequence { name: Text, start: Int, symbols: Text }
 pub data Span { first: Int, last: Int, label: Text }
-pub data Sample { rows: List<Sequence>, spans: List<Span> }
+
+// An alignment as plain text, which the models work on.
+pub data TextAlignment { rows: List<Sequence>, spans: List<Span> }
 
 // Each of these takes five cells of a terminal.
 const names: List<Text> = ["ref.1", "01234", "型é*A", "A1-01", "[.-#]"]
@@ -33,7 +35,7 @@ pub fn nth_position(start: Int, count: Int) -> Int {
 pub fn ungapped(symbols: Str) -> Text { symbols.replace("-", "") }
 
 // Rows mostly follow the top one, and some alphabets make runs of gaps or shifted repeats likely.
-pub fn any_sample(edit rng: Rng) -> Sample {
+pub fn any_text_alignment(edit rng: Rng) -> TextAlignment {
   width = 1 + rng.below(if one_in(edit rng, 3) { 5 } else { 40 })
   alphabet = ["ACGT-", "AACCGGTT--NR?", "AC---N", "A-", "AAN--"][rng.below(5)]
   var rows = List<Sequence>()
@@ -66,7 +68,7 @@ pub fn any_sample(edit rng: Rng) -> Sample {
     spans.push(Span { first, last: first + rng.below(width - first), label })
   }
 
-  Sample { rows, spans: spans.sorted_by(span => (span.first, span.last, span.label[..])) }
+  TextAlignment { rows, spans: spans.sorted_by(span => (span.first, span.last, span.label[..])) }
 }
 
 // A number in the file. It's right if it's the position of one of these `letters` of its row, or if
@@ -103,13 +105,13 @@ pub fn Layout.file(self) -> Text {
 }
 
 // Fills in one of the values that the number may have.
-fn printed(edit rng: Rng, number: Number, sample: Sample) -> Word {
+fn printed(edit rng: Rng, number: Number, made_up: TextAlignment) -> Word {
   count = number.letters[rng.below(number.letters.size)]
   is_zero = number.may_be_zero and one_in(edit rng, 2)
 
   // A row of gaps is counted as though it started where the top row does.
-  row = sample.rows[number.row]
-  start = if ungapped(row.symbols).is_empty() { sample.rows[0].start } else { row.start }
+  row = made_up.rows[number.row]
+  start = if ungapped(row.symbols).is_empty() { made_up.rows[0].start } else { row.start }
   value = if is_zero { 0 } else { nth_position(start, count) }
   :number(Number { ..number, value })
 }
@@ -118,8 +120,8 @@ fn printed(edit rng: Rng, number: Number, sample: Sample) -> Word {
 type Cut { first: Int, end: Int, room: Int }
 
 // Returns the row's line, and how far from the left each of its symbols is.
-fn row_line(edit rng: Rng, sample: Sample, row: Int, cut: Cut) -> (List<Word>, List<Int>) {
-  Sequence { name, start, symbols } = sample.rows[row]
+fn row_line(edit rng: Rng, made_up: TextAlignment, row: Int, cut: Cut) -> (List<Word>, List<Int>) {
+  Sequence { name, start, symbols } = made_up.rows[row]
   before = ungapped(symbols[..cut.first]).size
   through = ungapped(symbols[..cut.end]).size
   left = Number {
@@ -131,9 +133,9 @@ fn row_line(edit rng: Rng, sample: Sample, row: Int, cut: Cut) -> (List<Word>, L
 
   var words: List<Word> = [:text(name + (if one_in(edit rng, 2) { "\t" } else { "   " }))]
   var offset = 8
-  unprinted_start = if row == 0 { 1 } else { sample.rows[0].start }
+  unprinted_start = if row == 0 { 1 } else { made_up.rows[0].start }
   if (left.sets_start and start != unprinted_start) or not one_in(edit rng, 3) {
-    words.append([printed(edit rng, left, sample), :text(" ")])
+    words.append([printed(edit rng, left, made_up), :text(" ")])
     offset += cut.room + 1
   }
 
@@ -144,14 +146,14 @@ fn row_line(edit rng: Rng, sample: Sample, row: Int, cut: Cut) -> (List<Word>, L
     offsets.push(offset + text.size)
     symbol = symbols[column..column + 1]
     is_dot =
-      row > 0 and symbols[column] == sample.rows[0].symbols[column] and not one_in(edit rng, 4)
+      row > 0 and symbols[column] == made_up.rows[0].symbols[column] and not one_in(edit rng, 4)
     text.add(if is_dot { "." } else if one_in(edit rng, 4) { symbol.lower_ascii() } else { symbol })
   }
 
   words.push(:text("{text} "))
   if not one_in(edit rng, 3) {
     words.push(
-      printed(edit rng, Number { row, letters: [through], may_be_zero: through == 0 }, sample)
+      printed(edit rng, Number { row, letters: [through], may_be_zero: through == 0 }, made_up)
     )
   }
 
@@ -159,8 +161,13 @@ fn row_line(edit rng: Rng, sample: Sample, row: Int, cut: Cut) -> (List<Word>, L
 }
 
 // A number ends over its letter, or else begins there and has a tick.
-fn ruler_lines(edit rng: Rng, sample: Sample, cut: Cut, offsets: [Int]) -> List<List<Word>> {
-  symbols = sample.rows[0].symbols
+fn ruler_lines(
+  edit rng: Rng,
+  made_up: TextAlignment,
+  cut: Cut,
+  offsets: [Int],
+) -> List<List<Word>> {
+  symbols = made_up.rows[0].symbols
   is_flush_left = one_in(edit rng, 2)
   var numbers = List<Word>(), used = 0, ticks = " "
   for column in cut.first..cut.end {
@@ -169,7 +176,7 @@ fn ruler_lines(edit rng: Rng, sample: Sample, cut: Cut, offsets: [Int]) -> List<
     if symbols[column] == '-' or from <= used or one_in(edit rng, 3) { continue }
     count = ungapped(symbols[..column + 1]).size
     number = Number { row: 0, letters: [count], is_on_ruler: true, is_flush_left }
-    numbers.append([:text(" ".repeat(from - used)), printed(edit rng, number, sample)])
+    numbers.append([:text(" ".repeat(from - used)), printed(edit rng, number, made_up)])
     used = from + cut.room
     ticks.add(any_symbol(edit rng, " .-").repeat(offset - ticks.size) + "|")
   }
@@ -219,15 +226,15 @@ fn bracket_line(edit rng: Rng, span: Span, cut: Cut, offsets: [Int]) -> Text? {
   "{indent}{opening}{filler.repeat(room)}{ending}{span.label}"
 }
 
-fn block_lines(edit rng: Rng, sample: Sample, cut: Cut) -> List<List<Word>> {
-  var order = List.filled_by(sample.rows.size, row => row)
+fn block_lines(edit rng: Rng, made_up: TextAlignment, cut: Cut) -> List<List<Word>> {
+  var order = List.filled_by(made_up.rows.size, row => row)
   if cut.first > 0 { rng.shuffle(edit order[1..]) }
-  (top, offsets) = row_line(edit rng, sample, 0, cut)
+  (top, offsets) = row_line(edit rng, made_up, 0, cut)
   var lines: List<List<Word>> = [top]
-  for row in order[1..] { lines.push(row_line(edit rng, sample, row, cut).0) }
+  for row in order[1..] { lines.push(row_line(edit rng, made_up, row, cut).0) }
 
-  var others = ruler_lines(edit rng, sample, cut, offsets)
-  for span in sample.spans {
+  var others = ruler_lines(edit rng, made_up, cut, offsets)
+  for span in made_up.spans {
     if bracket_line(edit rng, span, cut, offsets) is some(text) { others.push([:text(text)]) }
   }
 
@@ -237,13 +244,13 @@ fn block_lines(edit rng: Rng, sample: Sample, cut: Cut) -> List<List<Word>> {
 }
 
 // Blocks have any widths, and a line may have its letters in groups, lack its counts or be moved.
-pub fn any_layout(edit rng: Rng, sample: Sample) -> Layout {
-  width = sample.rows[0].symbols.size
-  room = if sample.rows.any(row => row.start > 1000) { 20 } else { 5 }
+pub fn any_layout(edit rng: Rng, made_up: TextAlignment) -> Layout {
+  width = made_up.rows[0].symbols.size
+  room = if made_up.rows.any(row => row.start > 1000) { 20 } else { 5 }
   var lines = List<List<Word>>(), first = 0
   while first < width {
     end = min(width, first + 1 + rng.below(if one_in(edit rng, 3) { 3 } else { 30 }))
-    lines.append(block_lines(edit rng, sample, Cut { first, end, room }))
+    lines.append(block_lines(edit rng, made_up, Cut { first, end, room }))
     for _ in 0..1 + rng.below(2) { lines.push([]) }
     first = end
   }
