@@ -1,7 +1,4 @@
-fn refusal(file: [u8]) -> Text {
-  _ = read_page(file) catch e { return "{e.line_number}: {e.reason}" }
-  "accepted"
-}
+import ./testing/helpers { refusal_of }
 
 test "a row has a name, optional counts, and marks in any grouping" {
   block = read_page("A1 -3 Ac .- 12\n").blocks[0]
@@ -35,22 +32,22 @@ test "offsets are where a terminal shows the marks" {
 }
 
 test "a line that can't be read is refused" {
-  expect refusal("") == "1: the file has no rows"
-  expect refusal("A AC\nB AE") == "2: 'E' isn't a DNA letter, a dot or a dash"
-  expect refusal("A 1 AC 2 GT 4") == "1: '2' isn't a DNA letter, a dot or a dash"
-  expect refusal(each("A", "A 1", "A 1 2")) == "1: A has no letters, dots or dashes after it"
-  expect refusal("A C 9223372036854775808") == "1: the number 9223372036854775808 is too large"
-  expect refusal("A\u{1b}[2J C") == "1: the line has a control character"
-  expect refusal("A C\n\u{feff}B .") == "2: the line has a control character"
-  expect refusal(['A', 255, ' ', 'C']) == "1: the line isn't UTF-8"
-  expect refusal("A C\n\n A C")
+  expect refusal_of("") == "1: the file has no rows"
+  expect refusal_of("A AC\nB AE") == "2: 'E' isn't a DNA letter, a dot or a dash"
+  expect refusal_of("A 1 AC 2 GT 4") == "1: '2' isn't a DNA letter, a dot or a dash"
+  expect refusal_of(each("A", "A 1", "A 1 2")) == "1: A has no letters, dots or dashes after it"
+  expect refusal_of("A C 9223372036854775808") == "1: the number 9223372036854775808 is too large"
+  expect refusal_of("A\u{1b}[2J C") == "1: the line has a control character"
+  expect refusal_of("A C\n\u{feff}B .") == "2: the line has a control character"
+  expect refusal_of(['A', 255, ' ', 'C']) == "1: the line isn't UTF-8"
+  expect refusal_of("A C\n\n A C")
     == "3: this block has only indented lines, and a row's name has to start its line"
 }
 
 test "a space that isn't an ordinary one is refused, except in a comment" {
-  expect refusal("ref\u{a0}245 ACGT\nvar\u{a0}245 ..T.")
+  expect refusal_of("ref\u{a0}245 ACGT\nvar\u{a0}245 ..T.")
     == "1: the line has U+00A0 in place of an ordinary space"
-  expect refusal("ref ACGT\nvar\u{3000}ACGT ..T.")
+  expect refusal_of("ref ACGT\nvar\u{3000}ACGT ..T.")
     == "2: the line has U+3000 in place of an ordinary space"
   expect read_page("# 1\u{a0}kb\nA C").comments == ["# 1\u{a0}kb"]
 }

@@ -75,12 +75,9 @@ fn follow(name: Str, sequence: Str, start: Start) -> Text {
   "{sequence[..first]}{added else ""}{sequence[last + 1..]}"
 }
 
-fn follow_all(reference: [Cell], variant: [Cell], start: Start) -> Text {
+fn follow_all(changes: [Change], reference: [Cell], start: Start) -> Text {
   var sequence = cells.spell(reference).replace("-", "")
-  for change in find(reference, variant).reversed() {
-    sequence = follow(change.name(start), sequence, start)
-  }
-
+  for change in reverse changes { sequence = follow(change.name(start), sequence, start) }
   sequence
 }
 
@@ -92,7 +89,8 @@ test "following the names turns the reference into the variant" (
 ) {
   reference: List<Cell> = columns.map(column => column.0)
   variant: List<Cell> = columns.map(column => column.1)
-  expect follow_all(reference, variant, each(1, start)) == cells.spell(variant).replace("-", "")
+  expect follow_all(find(reference, variant), reference, each(1, start))
+    == cells.spell(variant).replace("-", "")
 }
 
 // Two letters make repeats likely.
@@ -104,12 +102,8 @@ test "following the rightmost names turns the reference into the variant" (
 ) {
   reference: List<Cell> = columns.map(column => column.0)
   variant: List<Cell> = columns.map(column => column.1)
-  var sequence = cells.spell(reference).replace("-", "")
-  for change in repeats.rightmost(find(reference, variant), reference, variant).reversed() {
-    sequence = follow(change.name(start), sequence, start)
-  }
-
-  expect sequence == cells.spell(variant).replace("-", "")
+  placed = repeats.rightmost(find(reference, variant), reference, variant)
+  expect follow_all(placed, reference, start) == cells.spell(variant).replace("-", "")
 }
 
 test "the names lose only the letters of columns that can't be compared" {
@@ -129,7 +123,7 @@ test "the names lose only the letters of columns that can't be compared" {
           else => below
         })
 
-        expect follow_all(reference, variant, start) == expected.join("")
+        expect follow_all(find(reference, variant), reference, start) == expected.join("")
       }
     }
   }

@@ -1,6 +1,5 @@
 import random
-import ./testing/helpers { as_text }
-import ./testing/generator { TextAlignment }
+import ./testing/helpers { any_alignment, as_text }
 
 fn redrawn(file: Str, width: Width) -> Text { draw(join.read_alignment(file), width) }
 
@@ -107,13 +106,8 @@ test "any reference and any width read back as the same rows and regions" (
 
 test "a file in any layout keeps its rows and regions when it's redrawn" (seed: u64) {
   var rng = random.new(seed)
-  made_up = generator.any_text_alignment(edit rng)
-  var alignment = join.read_alignment(generator.any_layout(edit rng, made_up).file())
-  top = made_up.rows[rng.below(made_up.rows.size)]
-  expect alignment.change_reference(top.name)
-  rows = [top] + made_up.rows.filter(row => row != top)
-  expect as_text(join.read_alignment(draw(alignment, 1 + rng.below(45))))
-    == TextAlignment { ..made_up, rows }
+  (alignment, made_up) = any_alignment(edit rng)
+  expect as_text(join.read_alignment(draw(alignment, 1 + rng.below(45)))) == made_up
 }
 
 test "a label with a ^ is the same after redrawing, at any width" {

@@ -4,16 +4,7 @@ import ./join
 import ./numbering
 import ./testing/generator { TextAlignment, Sequence, nth_position, ungapped }
 import ./sheet
-
-// Reads a made-up file, and moves any one of its rows to the top.
-fn any_alignment(seed: u64) -> (Alignment, TextAlignment) {
-  var rng = random.new(seed)
-  made_up = generator.any_text_alignment(edit rng)
-  var alignment = join.read_alignment(generator.any_layout(edit rng, made_up).file())
-  top = made_up.rows[rng.below(made_up.rows.size)]
-  expect alignment.change_reference(top.name)
-  (alignment, TextAlignment { ..made_up, rows: [top] + made_up.rows.filter(row => row != top) })
-}
+import ./testing/helpers { any_alignment }
 
 // The position of the last letter before the column `end`.
 fn position_before(row: Sequence, end: Int) -> Int {
@@ -186,13 +177,15 @@ fn model_differences(
 }
 
 test "diff prints what a plain model does" (seed: u64) {
-  (alignment, made_up) = any_alignment(seed)
+  var rng = random.new(seed)
+  (alignment, made_up) = any_alignment(edit rng)
   variants = made_up.rows[1..].map(variant => model_differences(made_up, variant))
   expect all_differences(alignment) == model_heading(made_up.rows[0]) + variants.join("")
 }
 
 test "diff --rightmost prints what a model that redraws the gaps does" (seed: u64) {
-  (alignment, made_up) = any_alignment(seed)
+  var rng = random.new(seed)
+  (alignment, made_up) = any_alignment(edit rng)
   variants =
     made_up.rows[1..].map(variant => model_differences(made_up, variant, is_rightmost: true))
   expect all_differences(alignment, is_rightmost: true)
@@ -249,7 +242,8 @@ fn model_warnings(made_up: TextAlignment, columns: [Int]) -> Text {
 }
 
 test "every column is warned of as by a model that redraws the gaps" (seed: u64) {
-  (alignment, made_up) = any_alignment(seed)
+  var rng = random.new(seed)
+  (alignment, made_up) = any_alignment(edit rng)
   columns = List.filled_by(alignment.width(), column => Int(column))
   expect repeat_warnings(alignment, columns.map(column => Size(column)))
     == model_warnings(made_up, columns)
@@ -289,7 +283,8 @@ fn titled(title: Str, lines: Str) -> Text {
 }
 
 test "the positions that pick prints tell apart every two rows that it doesn't list" (seed: u64) {
-  (alignment, made_up) = any_alignment(seed)
+  var rng = random.new(seed)
+  (alignment, made_up) = any_alignment(edit rng)
   top = made_up.rows[0]
   text = picked_positions(alignment)
   header = text.lines().first_where(line => line.starts_with("position ")) else "position"

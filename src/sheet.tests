@@ -1,10 +1,9 @@
-import ./testing/helpers { calls_of }
+import ./testing/helpers { calls_of, refusal_by }
 
 const names: List<Text> = ["-1", "1", "1.1", "2"]
 
-fn refusal_of(file: [u8]) -> Text {
-  _ = read_sheet(file, names) catch e { return "{e.line_number}: {e.reason}" }
-  "accepted"
+fn sheet_refusal(file: [u8]) -> Text {
+  refusal_by(() => { _ = read_sheet(file, names) })
 }
 
 test "calls are put in the columns' order, without those that weren't made" {
@@ -24,39 +23,39 @@ test "calls are put in the columns' order, without those that weren't made" {
 }
 
 test "the first line has to be the word position and some positions" {
-  expect refusal_of(each("", "\n \n")) == "1: the file has no positions"
-  expect refusal_of("\n{each("position", "Position 1", "d1 A", "# note\nposition 1")}")
+  expect sheet_refusal(each("", "\n \n")) == "1: the file has no positions"
+  expect sheet_refusal("\n{each("position", "Position 1", "d1 A", "# note\nposition 1")}")
     == "2: expected the word position and one or more positions"
-  expect refusal_of("position 1 2 1") == "1: 1 is listed twice"
+  expect sheet_refusal("position 1 2 1") == "1: 1 is listed twice"
 }
 
 test "a position has to be spelled as pick spells it" {
   name = each("0", "3", "01", "+1", "1.0", "1.2", "1.10", "1.")
-  expect refusal_of("position 2 {name}") == "1: the reference has no position {name}"
+  expect sheet_refusal("position 2 {name}") == "1: the reference has no position {name}"
 }
 
 test "a bad sample is refused at its line" {
   top = "position 1 2\nd1 N N\n\n"
-  expect refusal_of("{top}d1 A C") == "4: d1 is listed twice"
-  expect refusal_of("{top}d2") == "4: d2 has 0 calls for 2 positions"
-  expect refusal_of("{top}d2 A") == "4: d2 has 1 call for 2 positions"
-  expect refusal_of("{top}d2 A C N") == "4: d2 has 3 calls for 2 positions"
-  expect refusal_of("{top}d2 A C/N\nd3") == "4: C/N isn't a call"
+  expect sheet_refusal("{top}d1 A C") == "4: d1 is listed twice"
+  expect sheet_refusal("{top}d2") == "4: d2 has 0 calls for 2 positions"
+  expect sheet_refusal("{top}d2 A") == "4: d2 has 1 call for 2 positions"
+  expect sheet_refusal("{top}d2 A C N") == "4: d2 has 3 calls for 2 positions"
+  expect sheet_refusal("{top}d2 A C/N\nd3") == "4: C/N isn't a call"
 }
 
 test "a sample's line with a tab anywhere can't have only spaces between two words" {
   line = each("d1 A\tC", "d1  A C\t", "d1 A C\t \r", "\td1 A C")
-  expect refusal_of("position 1 2\n{line}\n")
+  expect sheet_refusal("position 1 2\n{line}\n")
     == "2: the line has a tab, but only spaces between d1 and A"
-  expect refusal_of("position 1 2\nd1\tA C")
+  expect sheet_refusal("position 1 2\nd1\tA C")
     == "2: the line has a tab, but only spaces between A and C"
-  expect refusal_of("position\t1 2\t\nd1 A  C \n d2 \t A\t\tC \t") == "accepted"
+  expect sheet_refusal("position\t1 2\t\nd1 A  C \n d2 \t A\t\tC \t") == "accepted"
 }
 
 test "the samples have to be plain text, even on a line that starts with #" {
-  expect refusal_of(concat(["position 1\nd", [0xff], " A"])) == "2: the line isn't UTF-8"
-  expect refusal_of("position 1\nd\u{1b} A") == "2: the line has a control character"
-  expect refusal_of("position 1\n{each("d", "#")}1\u{a0}C A")
+  expect sheet_refusal(concat(["position 1\nd", [0xff], " A"])) == "2: the line isn't UTF-8"
+  expect sheet_refusal("position 1\nd\u{1b} A") == "2: the line has a control character"
+  expect sheet_refusal("position 1\n{each("d", "#")}1\u{a0}C A")
     == "2: the line has U+00A0 in place of an ordinary space"
 }
 
@@ -83,6 +82,6 @@ test "a spreadsheet's row is read cell by cell, or else refused at its line" {
   } else if line.is_blank() {
     expect read_sheet(file, names).samples == []
   } else {
-    expect refusal_of(file).starts_with("2: ")
+    expect sheet_refusal(file).starts_with("2: ")
   }
 }

@@ -1,3 +1,6 @@
+// Helpers that the tests of several modules share.
+import random { Rng }
+import ../blocks { InvalidFile }
 import ../alignment { Alignment }
 import ../calls { Call }
 import ../cells { Cell }
@@ -5,10 +8,14 @@ import ../join
 import ./generator { TextAlignment, Sequence, Span }
 import ../sheet { Called }
 
-// Why a file is refused, as "LINE: REASON".
-pub fn refusal_of(file: [u8]) -> Text {
-  _ = join.read_alignment(file) catch e { return "{e.line_number}: {e.reason}" }
+// Why a reader refuses its file, as "LINE: REASON".
+pub fn refusal_by(reader: fn() fails InvalidFile) -> Text {
+  reader() catch e { return "{e.line_number}: {e.reason}" }
   "accepted"
+}
+
+pub fn refusal_of(file: [u8]) -> Text {
+  refusal_by(() => { _ = join.read_alignment(file) })
 }
 
 pub fn cells_of(text: Str) -> List<Cell> {
@@ -39,4 +46,13 @@ pub fn as_text(alignment: Alignment) -> TextAlignment {
       label: region.label,
     }),
   }
+}
+
+// Reads a made-up file, and moves any one of its rows to the top.
+pub fn any_alignment(edit rng: Rng) -> (Alignment, TextAlignment) {
+  made_up = generator.any_text_alignment(edit rng)
+  var alignment = join.read_alignment(generator.any_layout(edit rng, made_up).file())
+  top = made_up.rows[rng.below(made_up.rows.size)]
+  expect alignment.change_reference(top.name)
+  (alignment, TextAlignment { ..made_up, rows: [top] + made_up.rows.filter(row => row != top) })
 }
