@@ -54,6 +54,14 @@ test "a count that disagrees with the top row's start is refused at its line" wi
   })
 }
 
+test "a wrong number on a ruler is refused at its line" with scenarios {
+  with_tool(() => {
+    genes = "           250\nref 245 ACG-TACG 251\n"
+    expect run_command("check -", input: genes)
+      == refused(1, "line 1: the ruler's 250 is at the top row's position 249")
+  })
+}
+
 test "a letter that's missing or doubled in the top row is blamed on that line" with scenarios {
   with_tool(() => {
     expect run_command("check -", input: "ref  245 ACGTA 250\nweak 245 ..T... 250\n")
@@ -61,5 +69,13 @@ test "a letter that's missing or doubled in the top row is blamed on that line" 
     file = "ref  245 ACGTAC 250\nweak 245 ..T... 250\n\nref  251 GGGCT 254\nweak 251 .... 254\n"
     expect run_command("check -", input: file)
       == refused(1, "line 4: ref is printed as ending at 254, but ends at 255")
+  })
+}
+
+test "a top line of gaps over a wider row is blamed by a later block's start" with scenarios {
+  with_tool(() => {
+    genes = "ref --- 250\nw   ACGT\n\nref 245 AC 246\nw       ..\n"
+    expect run_command("check -", input: genes)
+      == refused(1, "line 1: ref is printed as ending at 250, but ends at 244")
   })
 }

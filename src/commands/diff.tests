@@ -58,6 +58,32 @@ test "a row without counts is numbered from the top row's start" with scenarios 
   })
 }
 
+test "a region is named without its filler, and with any dash of its own" with scenarios {
+  with_tool(() => {
+    genes = """
+             [-35 box][-7-][--exon 1--
+      ref -9 TTGACAGCTAGCTCAGTCCTAGGTA 16
+      w      .A.......G.....N.......C.
+
+             ---] exon 1
+                 [ RhD- ]
+      ref 17 TAATGCTAGCAA 28
+      w      -......C....
+      """
+    expect run_command("diff -", input: genes) == printed("""
+      Reference: ref, positions -9 to 28
+
+      w: 4 substitutions, 0 insertions, 1 deletion, 31 matches
+        substitution  -8T>A  in -35 box
+        substitution  1A>G  in 7
+        unknown       7?  in exon 1
+        substitution  15T>C  in exon 1
+        deletion      17delT  in exon 1
+        substitution  24A>C  in RhD-
+      """)
+  })
+}
+
 test "a ^ after a letter is part of a label, and any other marks a column" with scenarios {
   with_tool(() => {
     genes = "    [--] Fy^a\n        [Jk^b]^ site\n     ^ Di^a\nref ACGTACGTACGT\nw   .T.....A..T.\n"

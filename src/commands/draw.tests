@@ -31,6 +31,32 @@ test "draw puts the chosen reference on top, at the chosen width" with scenarios
   })
 }
 
+test "draw gathers the comments at the top, and keeps a region on its columns" with scenarios {
+  with_tool(() => {
+    genes = """
+      # first
+             [====] exon
+      a    8 ACG-TACG 14
+      # second
+      b    8 ..TC.N.- 14
+      """
+    expect run_command("draw - --reference b --width 4", input: genes) == printed("""
+      # first
+      # second
+
+           [=== exon
+            10
+             |
+      b  8 ACTC 11
+      a  8 ..G- 10
+
+           =] exon
+      b 12 TNC- 14
+      a 11 .A.G 14
+      """)
+  })
+}
+
 test "the start comes from the file's top row, and not from the reference" with scenarios {
   with_tool(() => {
     file = "ref  245 ACGTAC 250\nweak     ..T...\nown    1 ....-.\n"

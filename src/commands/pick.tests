@@ -32,6 +32,31 @@ test "pick shows each row at the picked positions, and the rows that are left al
   })
 }
 
+test "pick lists the rows that are alike before those that differ only in their gaps"
+    with scenarios {
+  with_tool(() => {
+    genes = "    [-] ex\nref CA-TG\nb   .-A..\nc   ....N\nd   ....A\n"
+    expect run_command("pick -", input: genes) == printed("""
+      Reference: ref, positions 1 to 4
+      Picked: 2 positions
+
+      position  2   4
+      region    ex
+      ref       A   G
+      b         -   G
+      c         A   N
+      d         A   A
+
+      No position tells these apart:
+        ref and c
+        c and d
+
+      These differ only in where their gaps are drawn:
+        ref and b
+      """)
+  })
+}
+
 test "a row takes the top row's start even if the top row begins with gaps" with scenarios {
   with_tool(() => {
     file = "ref  -3 --GTACGT 3\nlong    AC......\nweak    --....A.\n"

@@ -164,6 +164,27 @@ test "a change doesn't move past another difference or an unknown letter" with s
   })
 }
 
+test "each change stops at the next difference, wherever that is now named" with scenarios {
+  with_tool(() => {
+    genes = "ref GTTTTTA\na   .--.-..\nb   .-..N..\nc   .-...C.\n"
+    expect run_command("diff - --rightmost", input: genes) == printed("""
+      Reference: ref, positions 1 to 7
+
+      a: 0 substitutions, 0 insertions, 2 deletions, 4 matches
+        deletion      4_5delTT  drawn as 2_3delTT
+        deletion      6delT  drawn as 5delT
+
+      b: 0 substitutions, 0 insertions, 1 deletion, 5 matches
+        deletion      4delT  drawn as 2delT
+        unknown       5?
+
+      c: 1 substitution, 0 insertions, 1 deletion, 5 matches
+        deletion      5delT  drawn as 2delT
+        substitution  6T>C
+      """)
+  })
+}
+
 test "the other commands refuse --rightmost" with scenarios {
   with_tool(() => {
     command = each("check example", "draw example", "pick example", "type example -")

@@ -234,3 +234,11 @@ test "a space in a sample's name can't hide a missing call" with scenarios {
       == refused(1, "samples line 3: the line has a tab, but only spaces between donor and A")
   })
 }
+
+test "a line that starts with # is a comment in FILE, but not in SAMPLES" with scenarios {
+  with_tool(() => {
+    genes = "# 1\u{a0}kb\nref AC\n"
+    expect typed(genes, "position 1\n#1\u{a0}A\n")
+      == refused(1, "samples line 2: the line has U+00A0 in place of an ordinary space")
+  })
+}

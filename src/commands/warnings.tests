@@ -42,6 +42,21 @@ test "type warns once at each listed position, from left to right" with scenario
   })
 }
 
+test "a row is named at an uncalled position, but not where its own gap is drawn" with scenarios {
+  with_tool(() => {
+    genes = "ref ACCCGT\nx   A-CCGT\ndel ------\n"
+    expect typed(genes, "position 6 4 2\nd1 T ? ?\n") == printed("""
+      Reference: ref, positions 1 to 6
+      Warning at 4: a change in this repeat is drawn elsewhere in x.
+
+      d1: 5 matching, 0 possible
+        (ref or x) + (ref or x)
+        (ref or x) + del
+        Test next: 2
+      """)
+  })
+}
+
 test "an insertion against the chosen reference reaches none of its letters" with scenarios {
   with_tool(() => {
     genes = "A1  1055 GGAACCCGTGAG 1066\nA2  1055 ....-....... 1065\n"
