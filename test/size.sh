@@ -28,3 +28,8 @@ grep '^  ' differences | diff expected -
 
 "$PROGRAM" pick in > picked
 grep -q '^Picked: 1,000 positions$' picked
+
+# v1 fits with any other row, and 24 is the leftmost position that tells one of them from the rest.
+printf 'position 12\nd1 G/T\n' | "$PROGRAM" type in - > typed
+grep -q '^d1: 1,000 matching, 0 possible$' typed
+grep -q '^  Test next: 24$' typed
