@@ -1,8 +1,7 @@
 // Splits a file into blocks of lines. Dots and printed counts are kept as they were written.
 import unicode
 import ./cells { Cell }
-
-pub data InvalidFile { line_number: Int, reason: Text }
+import ./text_file { InvalidFile, clean_line, is_comment, raw_lines, refusal }
 
 pub type Mark = dot | cell(Cell)
 
@@ -15,6 +14,8 @@ pub data RowLine {
   right_count: Int?,
 }
 
+pub fn RowLine.blame(self, reason: Str) -> InvalidFile { refusal(@line_number, reason) }
+
 // An indented line, which holds a ruler or brackets.
 pub data GuideLine { line_number: Int, text: Text }
 
@@ -26,8 +27,6 @@ pub data Block {
 } where not rows.is_empty()
 
 pub data Page { comments: List<Text>, blocks: List<Block> } where not blocks.is_empty()
-
-const tab_stop = 8
 
 pub fn Block.width(self) -> Size { @rows[0].marks.size }
 
@@ -43,59 +42,13 @@ pub fn Block.column_at(self, offset: Int) -> Size? {
   if @offsets.get(column) == offset { column } else { none }
 }
 
-// Guides point at columns by where they're printed, so a tab has to become what it looks like.
-fn expand_tabs(line: Str) -> Text {
-  var expanded = "", offset = 0
-  for index, piece in line.split('\t').list() {
-    if index > 0 {
-      padding = tab_stop - offset % tab_stop
-      expanded.add(" ".repeat(padding))
-      offset += padding
-    }
-
-    expanded.add(piece)
-    offset += unicode.display_width(piece)
-  }
-
-  expanded
-}
-
-fn is_comment(line: Str) -> Bool { line.trim_start().starts_with("#") }
-
-pub fn raw_lines(file: [u8]) -> List<[u8]> {
-  (file.strip_prefix("\u{feff}") else file).split('\n').list()
-}
-
-pub fn clean_line(raw: [u8], line_number: Int, has_comments: Bool) -> Text {
-  text = raw.utf8() else fail InvalidFile { line_number, reason: "the line isn't UTF-8" }
-  line = expand_tabs(text.trim_end())
-  for char in line.chars {
-    // In a name, a byte order mark would be lost if that row were redrawn on the first line.
-    if char.is_unsafe_to_print() or char == '\u{feff}' {
-      fail InvalidFile { line_number, reason: "the line has a control character" }
-    }
-
-    // A no-break space may have been meant to part two words or to join them, and a wrong guess
-    // would move every position.
-    if char != ' ' and char.is_space() and not (has_comments and is_comment(line)) {
-      code = Int(char).hex(4).upper_ascii()
-      fail InvalidFile {
-        line_number,
-        reason: "the line has U+{code} in place of an ordinary space",
-      }
-    }
-  }
-
-  line
-}
-
 fn is_number(word: Str) -> Bool {
   digits = word.trim_prefix("-")
   not digits.is_empty() and digits.bytes.all(byte => byte.is_digit())
 }
 
 pub fn read_number(word: Str, line_number: Int) -> Int {
-  word.to_int() else fail InvalidFile { line_number, reason: "the number {word} is too large" }
+  word.to_int() else fail refusal(line_number, "the number {word} is too large")
 }
 
 fn read_count(word: Str, line_number: Int) -> Int? {
@@ -105,7 +58,7 @@ fn read_count(word: Str, line_number: Int) -> Int? {
 fn read_mark(symbol: Char, line_number: Int) -> Mark {
   if symbol == '.' { return :dot }
   cell = Cell.from_symbol(symbol)
-    else fail InvalidFile { line_number, reason: "'{symbol}' isn't a DNA letter, a dot or a dash" }
+    else fail refusal(line_number, "'{symbol}' isn't a DNA letter, a dot or a dash")
 
   :cell(cell)
 }
@@ -134,7 +87,7 @@ fn read_row(line: Str, line_number: Int) -> (RowLine, List<Int>) {
   }
 
   if marks.is_empty() {
-    fail InvalidFile { line_number, reason: "{name} has no letters, dots or dashes after it" }
+    fail refusal(line_number, "{name} has no letters, dots or dashes after it")
   }
 
   (RowLine { line_number, name, left_count, marks, right_count }, offsets)
@@ -157,10 +110,8 @@ fn finish_block(take partial: PartialBlock, edit blocks: List<Block>) {
   PartialBlock { rows, guides, offsets } = take partial
   if not rows.is_empty() { return blocks.push(Block { rows, guides, offsets }) }
   if guides.first() is some(guide) {
-    fail InvalidFile {
-      line_number: guide.line_number,
-      reason: "this block has only indented lines, and a row's name has to start its line",
-    }
+    reason = "this block has only indented lines, and a row's name has to start its line"
+    fail refusal(guide.line_number, reason)
   }
 }
 
@@ -181,9 +132,7 @@ pub fn read_page(file: [u8]) -> Page {
   }
 
   finish_block(partial, edit blocks)
-  if blocks.is_empty() {
-    fail InvalidFile { line_number: 1, reason: "the file has no rows" }
-  }
+  if blocks.is_empty() { fail refusal(1, "the file has no rows") }
 
   Page { comments, blocks }
 }

@@ -1,7 +1,8 @@
 // Reads the brackets that label regions. A region may span blocks, and may overlap others.
 import unicode
 import ./alignment { Region }
-import ./blocks { Block, GuideLine, InvalidFile }
+import ./blocks { Block, GuideLine }
+import ./text_file { InvalidFile, refusal }
 
 const filler = ascii_set("-=")
 
@@ -34,8 +35,6 @@ type Part { line_number: Int, label: Text, first: Size?, last: Size? }
 
 // One of [, ] and ^, with the alignment's column that it points at and the label that follows it.
 type Bracket { symbol: u8, column: Size, label: Text }
-
-fn refusal(line_number: Int, reason: Str) -> InvalidFile { InvalidFile { line_number, reason } }
 
 fn is_filler(word: Str) -> Bool { word.skip(0, filler) == word.size }
 

@@ -1,10 +1,11 @@
 // Joins a file's blocks into whole rows, and checks the counts that are printed beside them.
 import ./alignment { Alignment, Row }
-import ./blocks { Block, InvalidFile, Mark, RowLine, total_width }
+import ./blocks { Block, Mark, RowLine, total_width }
 import ./brackets
 import ./cells { Cell, without_gaps }
 import ./numbering { Start, position }
 import ./rulers
+import ./text_file { InvalidFile }
 
 part proofs/join
 
@@ -35,14 +36,14 @@ fn lines_in_order(block: Block, names: Set<Text>) -> List<read RowLine> {
       names.has(done.name) and by_name.get(done.name) is some(found) and found == done
     }
 
-    if not names.has(line.name) { fail refusal(line, "{line.name} isn't in the first block") }
+    if not names.has(line.name) { fail line.blame("{line.name} isn't in the first block") }
     if by_name.has(line.name) {
-      fail refusal(line, "{line.name} is in this block twice, and blocks need a blank line between")
+      fail line.blame("{line.name} is in this block twice, and blocks need a blank line between")
     }
 
     if line.marks.size != block.width() {
       columns = line.marks.size.with_noun("column")
-      fail refusal(line, "{line.name} has {columns}, but the top row has {block.width()}")
+      fail line.blame("{line.name} has {columns}, but the top row has {block.width()}")
     }
 
     by_name[line.name] = line
@@ -51,15 +52,11 @@ fn lines_in_order(block: Block, names: Set<Text>) -> List<read RowLine> {
   top = block.rows[0]
   var lines = List<read RowLine>()
   for name in names {
-    lines.push(by_name.get(name) else fail refusal(top, "this block has no line for {name}"))
+    lines.push(by_name.get(name) else fail top.blame("this block has no line for {name}"))
   }
 
-  if top.name != lines[0].name { fail refusal(top, "the top row has to be {lines[0].name}") }
+  if top.name != lines[0].name { fail top.blame("the top row has to be {lines[0].name}") }
   lines
-}
-
-fn refusal(line: RowLine, reason: Str) -> InvalidFile {
-  InvalidFile { line_number: line.line_number, reason }
 }
 
 fn top_cells(top: RowLine) -> List<Cell> {
@@ -70,7 +67,7 @@ fn top_cells(top: RowLine) -> List<Cell> {
 
   top.marks.map(mark => match mark {
     :cell(cell) => cell
-    :dot => fail refusal(top, "the top row can't have a dot, since nothing is above it")
+    :dot => fail top.blame("the top row can't have a dot, since nothing is above it")
   })
 }
 
@@ -149,7 +146,7 @@ fn find_start(pieces: [Piece], default_start: Start) -> Start {
   first =
     pieces.first_where(piece => piece.cells.any(cell => cell.is_letter())) else return default_start
   count = first.line.left_count else return default_start
-  Start.of(count) else fail refusal(first.line, "a row can't start at position {count}")
+  Start.of(count) else fail first.line.blame("a row can't start at position {count}")
 }
 
 // Checks the counts on a line that has `added` letters, and comes after `before` of its row's.
@@ -170,12 +167,12 @@ fn check_counts(line: RowLine, start: Start, before: Size, added: Size) {
   stand_in = if before + added == 0 { 0 } else { last }
   if line.left_count is some(count) and count != first {
     if added > 0 or (count != last and count != stand_in) {
-      fail refusal(line, "{line.name} is printed as starting at {count}, but starts at {first}")
+      fail line.blame("{line.name} is printed as starting at {count}, but starts at {first}")
     }
   }
 
   if line.right_count is some(count) and count != last and count != stand_in {
-    fail refusal(line, "{line.name} is printed as ending at {count}, but ends at {last}")
+    fail line.blame("{line.name} is printed as ending at {count}, but ends at {last}")
   }
 }
 

@@ -1,16 +1,15 @@
 // Checks the numbers on a block's rulers against the top row's letters.
 import ./alignment { Row }
-import ./blocks { Block, GuideLine, InvalidFile, total_width }
+import ./blocks { Block, GuideLine, total_width }
 import ./brackets
 import ./numbering
+import ./text_file { InvalidFile, refusal }
 
 const ruler_symbols = ascii_set("0123456789|.- ")
 const digits = ascii_set("0123456789")
 
 // A number on a ruler, and the offsets of its first and last characters.
 type Number { value: Int, first: Size, last: Size }
-
-fn refusal(line_number: Int, reason: Str) -> InvalidFile { InvalidFile { line_number, reason } }
 
 fn read_numbers(ruler: GuideLine) -> List<Number> {
   text = ruler.text

@@ -1,12 +1,12 @@
 // Helpers that the tests of several modules share.
 import random { Rng }
-import ../blocks { InvalidFile }
 import ../alignment { Alignment }
 import ../calls { Call }
 import ../cells { Cell }
 import ../join
-import ./generator { TextAlignment, Sequence, Span }
 import ../sheet { Called }
+import ../text_file { InvalidFile }
+import ./generator { Sequence, Span, TextAlignment }
 
 // Why a reader refuses its file, as "LINE: REASON".
 pub fn refusal_by(reader: fn() fails InvalidFile) -> Text {
