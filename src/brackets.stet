@@ -26,8 +26,14 @@ fn cut_at_brackets(text: Str) -> (List<u8>, List<Str>) {
   (symbols, texts)
 }
 
-pub fn has_brackets(line: GuideLine) -> Bool {
-  not cut_at_brackets(line.text).0.is_empty() or line.text.trim_start().starts_with("=")
+// Whether an indented line shows regions, and so isn't a ruler. One that only carries a region
+// through a block, as `== label` does, has no bracket.
+pub fn shows_regions(line: GuideLine) -> Bool {
+  for index in 0..line.text.size {
+    if is_bracket(line.text, index) { return true }
+  }
+
+  line.text.trim_start().starts_with("=")
 }
 
 // The part of a region that one block shows. An end that lies in another block is none.
@@ -38,33 +44,36 @@ type Bracket { symbol: u8, column: Size, label: Text }
 
 fn is_filler(word: Str) -> Bool { word.skip(0, filler) == word.size }
 
-// Drops the filler around a label, if it touches a bracket or stands alone.
-fn read_label(text: Str, ends_at_bracket: Bool) -> Text {
-  var first = text.skip(0, filler), end = text.size
-  while ends_at_bracket and end > first and filler.has(text[end - 1]) { end -= 1 }
+// Drops the filler that touches a bracket. `left` and `right` are the brackets on either side of
+// the text, or none at the line's edge.
+fn without_touching_filler(left: u8?, text: Str, right: u8?) -> Str {
+  drawn = if left is none { text.trim_start() } else { text }
+
+  // Where a region spans blocks, the line's edge stands in for the missing bracket. That's not so
+  // if a space sets the label off, since the dashes in "[== D--" are its own.
+  bare = drawn.trim_chars(filler)
+  is_edge_a_bracket = (left is none or left == '[') and bare == bare.trim()
+
+  var end = drawn.size
+  if right is not none or is_edge_a_bracket {
+    while end > 0 and filler.has(drawn[end - 1]) { end -= 1 }
+  }
 
   // As on a ruler, one dash before a number is a minus sign. But in [-7-] it's filler, as the one
   // at the other end shows.
-  is_signed = text.starts_with("-") and text.get(1) is some(byte) and byte.is_digit()
-  if is_signed and (end == text.size or text[end - 1] == ' ') { first = 0 }
+  label = drawn[..end]
+  has_dash = label.starts_with("-") and label.get(1) is some(byte) and byte.is_digit()
+  if has_dash and (end == drawn.size or label.ends_with(" ")) { return label }
 
-  words = text[first..end].words().list()
-  first_word = words.find_where(word => not is_filler(word)) else return ""
-  last_word = words.find_last_where(word => not is_filler(word)) else return ""
-  words[first_word..last_word + 1].join(" ")
+  if left is not none or is_edge_a_bracket { label[label.skip(0, filler)..] } else { label }
 }
 
-// Reads the text after the bracket `previous`, or else from the start of the line. Where a region
-// spans blocks, the line's edge stands in for the missing bracket. That's not so if a space sets
-// the label off, since the dashes in "[== D--" are its own.
-fn label_after(previous: u8?, text: Str, ends_at_bracket: Bool) -> Text {
-  drawn = if previous is none { text.trim_start() } else { text }
-  label = drawn.trim_chars(filler)
-  if (previous is none or previous == '[') and label == label.trim() {
-    return read_label(drawn, ends_at_bracket: true)
-  }
-
-  read_label(text, ends_at_bracket)
+// Drops the filler that stands alone at either end, and leaves one space between words.
+fn without_lone_filler(text: Str) -> Text {
+  words = text.words().list()
+  first = words.find_where(word => not is_filler(word)) else return ""
+  last = words.find_last_where(word => not is_filler(word)) else return ""
+  words[first..last + 1].join(" ")
 }
 
 // A square bracket stands over its region's end, or just outside it.
@@ -80,7 +89,8 @@ fn column_of(symbol: u8, offset: Int, block: Block) -> Size? {
 fn split_line(line: GuideLine, block: Block, first_column: Size) -> (Text, List<Bracket>) {
   (symbols, texts) = cut_at_brackets(line.text)
   labels = List.filled_by(texts.size, index => {
-    label_after(symbols.get(index - 1), texts[index], index < symbols.size)
+    (left, right) = (symbols.get(index - 1), symbols.get(index))
+    without_lone_filler(without_touching_filler(left, texts[index], right))
   })
 
   var brackets = List<Bracket>(), offset = 0
@@ -177,7 +187,7 @@ fn Collector.add_part(edit self, part: Part) {
 
 // `first_column` is how many columns the earlier blocks have.
 fn Collector.add_block(edit self, block: Block, first_column: Size) {
-  lines = block.guides.filter(line => has_brackets(line))
+  lines = block.guides.filter(line => shows_regions(line))
   parts = lines.flat_map(line => read_parts(line, block, first_column))
 
   // Earlier blocks' regions go first, so that the order of a block's lines doesn't matter.

@@ -60,7 +60,7 @@ fn read_labels(block: Block) -> List<Label> {
     }
   }
 
-  rulers = block.guides.filter(line => not brackets.has_brackets(line))
+  rulers = block.guides.filter(line => not brackets.shows_regions(line))
   var ticks = Set<Int>()
   for ruler in rulers {
     for offset, byte in ruler.text.bytes {
