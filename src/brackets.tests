@@ -1,8 +1,8 @@
 import ./testing/helpers { refusal_of }
-import ./join
+import ./alignment_file { read_alignment }
 
 fn regions_of(file: Str) -> List<Text> {
-  join.read_alignment(file).regions.map(region => "{region.first}-{region.last} {region.label}")
+  read_alignment(file).regions.map(region => "{region.first}-{region.last} {region.label}")
 }
 
 test "a label goes inside its brackets, or after them" {

@@ -1,7 +1,8 @@
 import random
 import ./testing/helpers { any_alignment, as_text }
+import ./alignment_file { read_alignment }
 
-fn redrawn(file: Str, width: Width) -> Text { draw(join.read_alignment(file), width) }
+fn redrawn(file: Str, width: Width) -> Text { draw(read_alignment(file), width) }
 
 test "only a match is drawn as a dot" {
   expect redrawn("a ACN-T-\nb ....-G", 60) == "a 1 ACN-T- 4\nb 1 ..N--G 4\n"
@@ -92,11 +93,11 @@ test "any reference and any width read back as the same rows and regions" (
     regions: made_regions(ends, columns),
   }
 
-  var current = join.read_alignment(draw(original, 60))
+  var current = read_alignment(draw(original, 60))
   expect current == original
   for (name, width) in redraws {
     expect current.change_reference(name_text(name)) == rows.has(name)
-    current = join.read_alignment(draw(current, width))
+    current = read_alignment(draw(current, width))
     if rows.has(name) { expect current.rows[0].name == name_text(name) }
     expect current.rows.sorted_by(row => row.name[..])
       == original.rows.sorted_by(row => row.name[..])
@@ -107,13 +108,13 @@ test "any reference and any width read back as the same rows and regions" (
 test "a file in any layout keeps its rows and regions when it's redrawn" (seed: u64) {
   var rng = random.new(seed)
   (alignment, made_up) = any_alignment(edit rng)
-  expect as_text(join.read_alignment(draw(alignment, 1 + rng.below(45)))) == made_up
+  expect as_text(read_alignment(draw(alignment, 1 + rng.below(45)))) == made_up
 }
 
 test "a label with a ^ is the same after redrawing, at any width" {
   label = each("Fy^a", "a^", "1^2^3", "-1^-", "K^ =x", "é Z^é")
   size = each(1..=5)
   regions: List<Region> = [Region { first: 1, last: size, label }]
-  original = Alignment { ..join.read_alignment("a ACGTACG"), regions }
-  expect join.read_alignment(draw(original, each(1..=8))) == original
+  original = Alignment { ..read_alignment("a ACGTACG"), regions }
+  expect read_alignment(draw(original, each(1..=8))) == original
 }

@@ -1,10 +1,8 @@
 // Joins a file's blocks into whole rows, and checks the counts that are printed beside them.
-import ./alignment { Alignment, Row }
+import ./alignment { Row }
 import ./blocks { Block, Mark, RowLine, total_width }
-import ./brackets
 import ./cells { Cell, without_gaps }
 import ./numbering { Start, position }
-import ./rulers
 import ./text_file { InvalidFile }
 
 part proofs/join
@@ -359,7 +357,7 @@ spec fn shows(line: RowLine, block: Block, row: Row, top: Row, first: Int) -> Bo
 }
 
 // Whether the rows are just what the blocks show, and every count and start is right.
-spec fn agree(blocks: [Block], rows: [Row]) -> Bool {
+pub spec fn agree(blocks: [Block], rows: [Row]) -> Bool {
   rows.size > 0
     and (every row in rows { row.cells.size == total_width(blocks) })
     and (every one in 0..rows.size {
@@ -386,7 +384,7 @@ spec fn is_joined(row: Row, pieces: [Piece], default_start: Int) -> Bool {
     and every index in 0..pieces.size { not is_at_fault(pieces, default_start, index) }
 }
 
-fn join_rows(blocks: [Block]) -> List<Row> {
+pub fn join_rows(blocks: [Block]) -> List<Row> {
   require not blocks.is_empty()
   claim if succeeds { agree(blocks, result) }
 
@@ -400,15 +398,4 @@ fn join_rows(blocks: [Block]) -> List<Row> {
   rows = gathered.map(pieces => join_row(pieces[0].line.name, pieces, top_start))
   proof joined_rows_agree(rows, gathered, blocks)
   rows
-}
-
-pub fn read_alignment(file: [u8]) -> Alignment {
-  claim if succeeds and blocks.read_page(file) returns page {
-    agree(page.blocks, result.rows) and rulers.are_right(page.blocks, result.rows[0])
-  }
-
-  page = blocks.read_page(file)
-  rows = join_rows(page.blocks)
-  rulers.check(page.blocks, rows[0])
-  Alignment { comments: page.comments, rows, regions: brackets.read_regions(page.blocks) }
 }

@@ -7,6 +7,7 @@ import ./join
 import ./numbering
 import ./report
 import ./sheet
+import ./alignment_file
 
 // Compares gene variants that are aligned in stacked blocks. A file of - is standard input.
 type Command =
@@ -54,7 +55,7 @@ fn print(text: Str) {
 
 fn load(path: Path?, reference: Text?) -> Alignment {
   contents = read_file(path)
-  var alignment = join.read_alignment(contents) catch e {
+  var alignment = alignment_file.read_alignment(contents) catch e {
     reason = system.unquoted_line(e.reason)
     fail Failure { exit_code: invalid_file, message: "genestack: line {e.line_number}: {reason}" }
   }

@@ -1,11 +1,11 @@
 // Compares `type` with a plain model, which tries every pair of rows.
 import random { Rng }
-import ../join
 import ../numbering
 import ../report { typed_sample }
 import ../sheet
 import ../testing/generator { Sequence, TextAlignment, ungapped }
 import ./common { model_column_name }
+import ../alignment_file { read_alignment }
 
 // A sample's calls have a word for each column, such as "A/-", or "?" if it's uncalled.
 const values: List<Text> = ["A", "C", "G", "T", "-"]
@@ -143,7 +143,7 @@ fn any_assay(edit rng: Rng) -> (List<Sequence>, List<Text>) {
 // Writes both files, with the positions in any order and named by `top`, and types the sample.
 fn printed_typing(edit rng: Rng, rows: [Sequence], top: Sequence, calls: [Text]) -> Text {
   var alignment =
-    join.read_alignment(generator.any_layout(edit rng, TextAlignment { rows, spans: [] }).file())
+    read_alignment(generator.any_layout(edit rng, TextAlignment { rows, spans: [] }).file())
   expect alignment.change_reference(top.name)
 
   var order = List.filled_by(calls.size, column => column)
