@@ -30,6 +30,8 @@ pub data Page { comments: List<Text>, blocks: List<Block> } where not blocks.is_
 
 pub fn Block.width(self) -> Size { @rows[0].marks.size }
 
+pub fn Block.is_uneven(self) -> Bool { @rows.any(line => line.marks.size != @width()) }
+
 pub spec fn total_width(blocks: [Block]) -> Int {
   claim result >= 0
 

@@ -3,8 +3,8 @@ import unicode
 import ./alignment { Alignment, Region, Row }
 import ./blocks { Mark }
 import ./cells { Cell, is_match }
-import ./join
 import ./numbering { position }
+import ./pieces
 
 pub type Width = Int where it >= 1, "has to be at least 1"
 
@@ -26,7 +26,7 @@ fn with_dots(row: [Cell], top: [Cell]) -> List<Mark> {
 pub proof fn dots_read_back(row: [Cell], top: [Cell]) {
   require row.size == top.size
 
-  claim join.fill_dots(with_dots(row, top), top) == row
+  claim pieces.fill_dots(with_dots(row, top), top) == row
 }
 
 fn spell_marks(marks: [Mark]) -> Text {

@@ -21,7 +21,7 @@ proof fn letters_carry_over(pieces: [Piece]) {
 proof fn joined_rows_agree(rows: [Row], gathered: [List<Piece>], blocks: [Block]) {
   require is_gathered(gathered, blocks), rows.size == gathered.size
   require every index, row in rows {
-    is_joined(row, gathered[index], printed_start(gathered[0], 1))
+    is_joined(row, gathered[index], printed_start(counted_lines(gathered[0]), 1))
   }
 
   claim agree(blocks, rows)
