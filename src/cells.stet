@@ -59,6 +59,20 @@ pub fn tells_apart(one: Cell, other: Cell) -> Bool {
   one != other and not one.is_unknown and not other.is_unknown
 }
 
+// How many letters match at the start of two sequences.
+pub fn matching_length(one: [Cell], other: [Cell]) -> Size {
+  claim result <= min(one.size, other.size)
+  claim every index in 0..result { is_match(one[index], other[index]) }
+  claim if result < min(one.size, other.size) { not is_match(one[result], other[result]) }
+
+  size = min(one.size, other.size)
+  for index in 0..size {
+    if not is_match(one[index], other[index]) { return index }
+  }
+
+  size
+}
+
 pub spec fn without_gaps(row: [Cell]) -> [Cell] { row.filter(cell => cell != :gap) }
 
 // The sequence that these cells hold, without its gaps.

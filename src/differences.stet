@@ -210,6 +210,11 @@ pub fn find(reference: [Cell], variant: [Cell]) -> List<Change> {
   changes
 }
 
+// Whether the only difference between two rows is one insertion or one deletion.
+pub spec fn is_one_gap(changes: [Change]) -> Bool {
+  changes.size == 1 and changes[0].kind is :insertion | :deletion
+}
+
 pub fn match_count(reference: [Cell], variant: [Cell]) -> Size {
   require reference.size == variant.size
   claim result == range_list(0, reference.size).count(column => {

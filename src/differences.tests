@@ -1,5 +1,5 @@
+import ./rightmost
 import ./testing/helpers { cells_of }
-import ./repeats
 
 fn listed(reference: Str, variant: Str, start: Start = 1) -> List<Text> {
   find(cells_of(reference), cells_of(variant))
@@ -102,7 +102,7 @@ test "following the rightmost names turns the reference into the variant" (
 ) {
   reference: List<Cell> = columns.map(column => column.0)
   variant: List<Cell> = columns.map(column => column.1)
-  placed = repeats.rightmost(find(reference, variant), reference, variant)
+  placed = rightmost.last_places(find(reference, variant), reference, variant)
   expect follow_all(placed, reference, start) == cells.spell(variant).replace("-", "")
 }
 

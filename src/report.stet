@@ -6,7 +6,8 @@ import ./differences { Change, Kind }
 import ./next_test
 import ./numbering { position }
 import ./panel { Pair }
-import ./repeats
+import ./reach
+import ./rightmost
 import ./sheet { Sample }
 import ./typing { Group }
 
@@ -91,7 +92,7 @@ fn variant_differences(alignment: Alignment, variant: Row, is_rightmost: Bool) -
 
   var text = "{variant.name}: {totals.join(", ")}\n"
   if is_rightmost {
-    for index, placed in repeats.rightmost(changes, reference.cells, variant.cells) {
+    for index, placed in rightmost.last_places(changes, reference.cells, variant.cells) {
       text.add(rightmost_line(alignment, changes[index], placed))
     }
   } else {
@@ -127,7 +128,7 @@ fn column_headings(alignment: Alignment, columns: [Size]) -> List<Text> {
 pub fn repeat_warnings(alignment: Alignment, columns: [Size]) -> Text {
   reference = alignment.reference()
   variants = alignment.rows[1..]
-  reached = variants.map(variant => repeats.reached_columns(reference.cells, variant.cells))
+  reached = variants.map(variant => reach.reached_columns(reference.cells, variant.cells))
   var text = ""
   for index, position_name in column_headings(alignment, columns) {
     var names = List<Str>()

@@ -1,5 +1,6 @@
-// Why changes still give the variant once they're moved.
-part of repeats
+// Why moved changes still give the variant, why only gaps move, and why an only gap ends up in one
+// place however it was drawn.
+part of rightmost
 
 // How many of the variant's letters come before a change that's the last between the two.
 spec fn variant_before(change: Change, reference: [Cell], variant: [Cell]) -> Int {
@@ -113,50 +114,9 @@ proof fn known_cells_give_known_letters(row: [Cell]) {
 
 proof fn only_change_ends_the_match(placed: [Change], reference_row: [Cell], variant_row: [Cell]) {
   require reference_row.size == variant_row.size and is_one_gap(find(reference_row, variant_row))
-  require placed == rightmost(find(reference_row, variant_row), reference_row, variant_row)
+  require placed == last_places(find(reference_row, variant_row), reference_row, variant_row)
   claim ends_the_match(placed[0], without_gaps(reference_row), without_gaps(variant_row))
 
   changes = find(reference_row, variant_row)
   known_cells_give_known_letters(reference_row[..changes[0].first_column])
-}
-
-// Whether a change could slide no further than `left` and `right` letters.
-spec fn is_stuck(change: Change, earlier: [Cell], later: [Cell], left: Int, right: Int) -> Bool {
-  own = change.removed + change.added
-  at = earlier.size - 1 - left
-  (if 0 <= at < earlier.size { not is_match((earlier + own)[at + own.size], earlier[at]) })
-    and if 0 <= right < later.size { not is_match((own + later)[right], later[right]) }
-}
-
-// Whether all that `other` stands at is marked, apart from where `change` does.
-spec fn is_marked(change: Change, other: Change, at_letter: [Bool], at_gap: [Bool]) -> Bool {
-  other.removed.size == change.removed.size
-    and (if other.removed.is_empty() and other.before != change.before {
-      at_gap.get(other.before) == true
-    })
-    and every at in other.before..other.before + other.removed.size {
-      change.before <= at < change.before + change.removed.size or at_letter.get(at) == true
-    }
-}
-
-proof fn same_gap_is_in_reach(
-  change: Change,
-  other: Change,
-  reference: [Cell],
-  variant: [Cell],
-  left: Size,
-  right: Size,
-) {
-  require is_same_gap(change, other, reference, variant)
-  require change.removed.is_empty() or change.added.is_empty()
-  require change.before + change.removed.size <= reference.size
-  require is_stuck(
-    change,
-    reference[..change.before],
-    reference[change.before + change.removed.size..],
-    left,
-    right,
-  )
-  claim other.removed.size == change.removed.size
-  claim change.before - left <= other.before <= change.before + right
 }

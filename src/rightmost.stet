@@ -1,24 +1,9 @@
-// Slides insertions and deletions along a repeat: to their last places, where allele tables name
-// them, or either way, to find where else an assay might call them.
-import ./cells { Cell, is_match, letters, without_gaps }
-import ./differences { Change, find, patched }
+// Moves insertions and deletions to their last places in a repeat, where allele tables name them.
+import ./cells { Cell, is_match, letters, matching_length, without_gaps }
+import ./differences { Change, find, is_one_gap, patched }
 import ./numbering { Start }
 
-part proofs/repeats
-
-// How many letters match at the start of two sequences.
-fn matching_length(one: [Cell], other: [Cell]) -> Size {
-  claim result <= min(one.size, other.size)
-  claim every index in 0..result { is_match(one[index], other[index]) }
-  claim if result < min(one.size, other.size) { not is_match(one[result], other[result]) }
-
-  size = min(one.size, other.size)
-  for index in 0..size {
-    if not is_match(one[index], other[index]) { return index }
-  }
-
-  size
-}
+part proofs/rightmost
 
 // Whether a change could be drawn one letter further right in this reference. Each row's first
 // letter from the change on would then stand opposite the other's, so they have to match.
@@ -94,7 +79,7 @@ spec fn up_to(changes: [Change], index: Int, reference: [Cell]) -> [Cell] {
 
 // Takes the changes that were found between two rows, and returns each at its last place. None
 // passes the next, since the changes would then no longer give the variant.
-pub fn rightmost(changes: [Change], reference_row: [Cell], variant_row: [Cell]) -> List<Change> {
+pub fn last_places(changes: [Change], reference_row: [Cell], variant_row: [Cell]) -> List<Change> {
   spec sequence = without_gaps(reference_row)
   proved require patched(sequence, changes) == without_gaps(variant_row)
   proved require every change in changes {
@@ -150,11 +135,6 @@ pub fn rightmost(changes: [Change], reference_row: [Cell], variant_row: [Cell]) 
   placed
 }
 
-// Whether the only difference between two rows is one insertion or one deletion.
-spec fn is_one_gap(changes: [Change]) -> Bool {
-  changes.size == 1 and changes[0].kind is :insertion | :deletion
-}
-
 // An only difference gets the same name in any two drawings of the same two sequences. A drawing is
 // the reference's row and the variant's.
 pub proof fn drawing_is_ignored(
@@ -168,114 +148,10 @@ pub proof fn drawing_is_ignored(
   require without_gaps(one.0) == without_gaps(other.0)
     and without_gaps(one.1) == without_gaps(other.1)
   require is_one_gap(find(one.0, one.1)) and is_one_gap(find(other.0, other.1))
-  require one_placed == rightmost(find(one.0, one.1), one.0, one.1)
-  require other_placed == rightmost(find(other.0, other.1), other.0, other.1)
+  require one_placed == last_places(find(one.0, one.1), one.0, one.1)
+  require other_placed == last_places(find(other.0, other.1), other.0, other.1)
   claim one_placed[0].name(start) == other_placed[0].name(start)
 
   only_change_ends_the_match(one_placed, one.0, one.1)
   only_change_ends_the_match(other_placed, other.0, other.1)
-}
-
-// How far a change could slide to the left and to the right, if only the letters `earlier` and
-// `later` lie between it and its neighbors. At each step, the letter that it passes has to match
-// the one that it leaves behind.
-fn slack(change: Change, earlier: [Cell], later: [Cell]) -> (Size, Size) {
-  claim result.0 <= earlier.size and result.1 <= later.size
-  claim if change.kind is :insertion | :deletion {
-    is_stuck(change, earlier, later, result.0, result.1)
-  }
-
-  if change.kind is :substitution | :unknown { return (0, 0) }
-  own = change.removed + change.added
-  left = matching_length((earlier + own).reversed(), earlier.reversed())
-  (left, matching_length(own + later, later))
-}
-
-// Whether a column has one of a deletion's letters, or is one of the gaps at an insertion's place.
-spec fn stands_at(change: Change, reference_row: [Cell], column: Int) -> Bool {
-  if not (0 <= column < reference_row.size) { return false }
-  before = without_gaps(reference_row[..column]).size
-  if reference_row[column] == :gap { return change.removed.is_empty() and before == change.before }
-  change.before <= before < change.before + change.removed.size
-}
-
-// Whether an assay could call `other` in place of `change`, since either alone gives this variant.
-spec fn is_same_gap(change: Change, other: Change, reference: [Cell], variant: [Cell]) -> Bool {
-  (other.removed.is_empty() or other.added.is_empty())
-    and patched(reference, [change]) == variant
-    and patched(reference, [other]) == variant
-    and every at in min(change.before, other.before)
-        ..max(change.before, other.before) + change.removed.size {
-          reference.get(at) is some(:a | :c | :g | :t)
-        }
-}
-
-// Whether one of a variant's changes could slide to each column, and isn't drawn there. A deletion
-// reaches the letters that it could remove, and an insertion the gaps at its other places.
-pub fn reached_columns(reference_row: [Cell], variant_row: [Cell]) -> List<Bool> {
-  require reference_row.size == variant_row.size
-  claim result.size == reference_row.size
-
-  // An only difference is warned of wherever else it could be called.
-  claim if find(reference_row, variant_row) returns found and is_one_gap(found) {
-    every other: Change, column: Int {
-      if is_same_gap(found[0], other, without_gaps(reference_row), without_gaps(variant_row))
-          and stands_at(other, reference_row, column)
-          and not stands_at(found[0], reference_row, column) {
-        result[column]
-      }
-    }
-  }
-
-  changes = find(reference_row, variant_row)
-  reference = letters(reference_row)
-
-  // Both go by how many of the reference's letters come before.
-  var at_letter = List.filled(reference.size, false)
-  var at_gap = List.filled(reference.size + 1, false)
-  var low: Size = 0
-  for index, change in changes {
-    invariant if index == 0 { low == 0 }
-    invariant if index == 1 and is_one_gap(changes) {
-      every other: Change {
-        if is_same_gap(changes[0], other, reference, without_gaps(variant_row)) {
-          is_marked(changes[0], other, at_letter, at_gap)
-        }
-      }
-    }
-
-    (first, end) = (change.before, change.before + change.removed.size)
-    high = changes.get(index + 1)?.before else reference.size
-    (left, right) = slack(change, reference[low..first], reference[end..high])
-    prove every other: Change {
-      if is_one_gap(changes) and is_same_gap(change, other, reference, without_gaps(variant_row)) {
-        first - left <= other.before <= first + right and other.removed.size == change.removed.size
-      }
-    } by {
-      same_gap_is_in_reach(change, other, reference, without_gaps(variant_row), left, right)
-    }
-
-    if change.kind is :insertion {
-      at_gap[first - left..first].fill(true)
-      at_gap[first + 1..first + 1 + right].fill(true)
-    } else {
-      at_letter[first - left..first].fill(true)
-      at_letter[end..end + right].fill(true)
-    }
-
-    low = end
-  }
-
-  before = numbering.letters_before(reference_row)
-  prove every column in 0..reference_row.size {
-    before[column] == without_gaps(reference_row[..column]).size
-  }
-
-  List.filled_by(reference_row.size, column => {
-    if reference_row[column].is_letter() {
-      at_letter[before[column]]
-    } else {
-      at_gap[before[column]]
-    }
-  })
 }
