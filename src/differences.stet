@@ -17,6 +17,9 @@ pub data Change {
   kind: Kind,
 }
 
+// How many of the reference's letters come before the change's end.
+pub fn Change.end(self) -> Int { @before + @removed.size }
+
 fn pairing(reference: Cell, variant: Cell) -> Pairing {
   match (reference, variant) {
     (:gap, :gap) => :empty

@@ -6,21 +6,6 @@ import ./numbering
 
 part proofs/reach
 
-// How far a change could slide to the left and to the right, if only the letters `earlier` and
-// `later` lie between it and its neighbors. At each step, the letter that it passes has to match
-// the one that it leaves behind.
-fn slack(change: Change, earlier: [Cell], later: [Cell]) -> (Size, Size) {
-  claim result.0 <= earlier.size and result.1 <= later.size
-  claim if change.kind is :insertion | :deletion {
-    is_stuck(change, earlier, later, result.0, result.1)
-  }
-
-  if change.kind is :substitution | :unknown { return (0, 0) }
-  own = change.removed + change.added
-  left = matching_length((earlier + own).reversed(), earlier.reversed())
-  (left, matching_length(own + later, later))
-}
-
 // Whether a column has one of a deletion's letters, or is one of the gaps at an insertion's place.
 spec fn stands_at(change: Change, reference_row: [Cell], column: Int) -> Bool {
   if not (0 <= column < reference_row.size) { return false }
@@ -38,6 +23,76 @@ spec fn is_same_gap(change: Change, other: Change, reference: [Cell], variant: [
         ..max(change.before, other.before) + change.removed.size {
           reference.get(at) is some(:a | :c | :g | :t)
         }
+}
+
+// How many letters a change could slide each way.
+type Slack { left: Size, right: Size }
+
+// Only the letters `earlier` and `later` lie between the change and its neighbors. At each step,
+// the letter that it passes has to match the one that it leaves behind.
+fn slack_between(change: Change, earlier: [Cell], later: [Cell]) -> Slack {
+  claim result.left <= earlier.size and result.right <= later.size
+  claim if change.kind is :insertion | :deletion { is_stuck(change, earlier, later, result) }
+
+  if change.kind is :substitution | :unknown { return Slack { left: 0, right: 0 } }
+  own = change.removed + change.added
+  Slack {
+    left: matching_length((earlier + own).reversed(), earlier.reversed()),
+    right: matching_length(own + later, later),
+  }
+}
+
+// The slack of the change at this index, while the others stay where they're drawn.
+fn slack_of(changes: [Change], index: Size, reference: [Cell]) -> Slack {
+  require index < changes.size
+
+  change = changes[index]
+  low = if index == 0 { 0 } else { changes[index - 1].end() }
+  high = changes.get(index + 1)?.before else reference.size
+  slack_between(change, reference[low..change.before], reference[change.end()..high])
+}
+
+// The reference's letters that deletions reach, and the places between them that insertions reach.
+// Both go by how many of its letters come before.
+type Reached { at_letter: List<Bool>, at_gap: List<Bool> }
+
+fn Reached.new(letter_count: Size) -> Reached {
+  Reached {
+    at_letter: List.filled(letter_count, false),
+    at_gap: List.filled(letter_count + 1, false),
+  }
+}
+
+// Marks what a change reaches on either side of where it's drawn.
+fn Reached.mark(edit self, change: Change, slack: Slack) {
+  claim covers(self, change, slack)
+
+  (first, end) = (change.before, change.end())
+  if change.kind is :insertion {
+    @at_gap[first - slack.left..first].fill(true)
+    @at_gap[first + 1..first + 1 + slack.right].fill(true)
+  } else {
+    @at_letter[first - slack.left..first].fill(true)
+    @at_letter[end..end + slack.right].fill(true)
+  }
+}
+
+fn Reached.by_column(self, reference_row: [Cell]) -> List<Bool> {
+  claim result.size == reference_row.size
+  claim every column in 0..result.size { result[column] == has_column(self, reference_row, column) }
+
+  before = numbering.letters_before(reference_row)
+  prove every column in 0..reference_row.size {
+    before[column] == without_gaps(reference_row[..column]).size
+  }
+
+  List.filled_by(reference_row.size, column => {
+    if reference_row[column].is_letter() {
+      @at_letter[before[column]]
+    } else {
+      @at_gap[before[column]]
+    }
+  })
 }
 
 // Whether one of a variant's changes could slide to each column, and isn't drawn there. A deletion
@@ -59,53 +114,13 @@ pub fn reached_columns(reference_row: [Cell], variant_row: [Cell]) -> List<Bool>
 
   changes = find(reference_row, variant_row)
   reference = letters(reference_row)
-
-  // Both go by how many of the reference's letters come before.
-  var at_letter = List.filled(reference.size, false)
-  var at_gap = List.filled(reference.size + 1, false)
-  var low: Size = 0
+  var reached = Reached(reference.size)
   for index, change in changes {
-    invariant if index == 0 { low == 0 }
-    invariant if index == 1 and is_one_gap(changes) {
-      every other: Change {
-        if is_same_gap(changes[0], other, reference, without_gaps(variant_row)) {
-          is_marked(changes[0], other, at_letter, at_gap)
-        }
-      }
-    }
+    invariant if index == 1 { covers(reached, changes[0], slack_of(changes, 0, reference)) }
 
-    (first, end) = (change.before, change.before + change.removed.size)
-    high = changes.get(index + 1)?.before else reference.size
-    (left, right) = slack(change, reference[low..first], reference[end..high])
-    prove every other: Change {
-      if is_one_gap(changes) and is_same_gap(change, other, reference, without_gaps(variant_row)) {
-        first - left <= other.before <= first + right and other.removed.size == change.removed.size
-      }
-    } by {
-      same_gap_is_in_reach(change, other, reference, without_gaps(variant_row), left, right)
-    }
-
-    if change.kind is :insertion {
-      at_gap[first - left..first].fill(true)
-      at_gap[first + 1..first + 1 + right].fill(true)
-    } else {
-      at_letter[first - left..first].fill(true)
-      at_letter[end..end + right].fill(true)
-    }
-
-    low = end
+    reached.mark(change, slack_of(changes, index, reference))
   }
 
-  before = numbering.letters_before(reference_row)
-  prove every column in 0..reference_row.size {
-    before[column] == without_gaps(reference_row[..column]).size
-  }
-
-  List.filled_by(reference_row.size, column => {
-    if reference_row[column].is_letter() {
-      at_letter[before[column]]
-    } else {
-      at_gap[before[column]]
-    }
-  })
+  proof only_gap_is_reached(reached, changes, reference_row, variant_row)
+  reached.by_column(reference_row)
 }
