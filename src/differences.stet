@@ -7,18 +7,15 @@ type Pairing = matched | empty | substituted | inserted | deleted | unreadable
 
 pub type Kind = substitution | insertion | deletion | unknown
 
+// The alignment's columns `first..end`.
+pub data Columns { first: Size, end: Size }
+
 // Replaces the reference's letters `removed`, which follow its first `before` letters, by `added`.
-pub data Change {
-  first_column: Size,
-  end_column: Size,
-  before: Size,
-  removed: List<Cell>,
-  added: List<Cell>,
-  kind: Kind,
-}
+// `drawn` is always where the file draws the change, even once it's been moved along a repeat.
+pub data Change { drawn: Columns, before: Size, removed: List<Cell>, added: List<Cell>, kind: Kind }
 
 // How many of the reference's letters come before the change's end.
-pub fn Change.end(self) -> Int { @before + @removed.size }
+pub fn Change.removed_end(self) -> Int { @before + @removed.size }
 
 fn pairing(reference: Cell, variant: Cell) -> Pairing {
   match (reference, variant) {
@@ -90,8 +87,8 @@ pub spec fn patched(sequence: [Cell], changes: [Change]) -> [Cell]? {
 
 // Whether a change says what its own columns hold, and stands where they do in the reference.
 spec fn describes(change: Change, reference: [Cell], variant: [Cell]) -> Bool {
-  first = change.first_column
-  end = change.end_column
+  first = change.drawn.first
+  end = change.drawn.end
   first < end <= reference.size == variant.size
     and change.before == without_gaps(reference[..first]).size
     and change.removed == without_gaps(reference[first..end])
@@ -112,8 +109,8 @@ spec fn fits_its_kind(change: Change) -> Bool {
 
 // Whether a change begins and ends at a letter, and has letters of the same rows all the way along.
 spec fn is_of_one_piece(change: Change, reference: [Cell], variant: [Cell]) -> Bool {
-  first = change.first_column
-  end = change.end_column
+  first = change.drawn.first
+  end = change.drawn.end
   first < end <= reference.size == variant.size
     and (reference[first] != :gap or variant[first] != :gap)
     and (reference[end - 1] != :gap or variant[end - 1] != :gap)
@@ -144,7 +141,7 @@ spec fn accounts_for(changes: [Change], reference: [Cell], variant: [Cell], end:
   every column in 0..end {
     is_match(reference[column], variant[column])
       or (reference[column] == :gap and variant[column] == :gap)
-      or any change in changes { change.first_column <= column < change.end_column }
+      or any change in changes { change.drawn.first <= column < change.drawn.end }
   }
 }
 
@@ -160,17 +157,17 @@ fn change_at(reference: [Cell], variant: [Cell], first: Size, before: Size) -> C
   require first < reference.size == variant.size
   proved require pairing(reference[first], variant[first]) is not :matched | :empty
   proved require before == without_gaps(reference[..first]).size
-  claim result.first_column == first and is_found_in(result, reference, variant)
+  claim result.drawn.first == first and is_found_in(result, reference, variant)
   claim run_of(result) == pairing(reference[first], variant[first])
   claim if result.kind != :substitution {
-    not carries_on(run_of(result), reference, variant, result.end_column)
+    not carries_on(run_of(result), reference, variant, result.drawn.end)
   }
 
   end = change_end(reference, variant, first)
   removed = letters(reference[first..end])
   added = letters(variant[first..end])
   kind = kind_of(pairing(reference[first], variant[first]), removed, added)
-  Change { first_column: first, end_column: end, before, removed, added, kind }
+  Change { drawn: Columns { first, end }, before, removed, added, kind }
 }
 
 // Returns the changes from left to right.
@@ -205,7 +202,7 @@ pub fn find(reference: [Cell], variant: [Cell]) -> List<Change> {
     } else {
       change = change_at(reference, variant, column, before)
       before += change.removed.size
-      column = change.end_column
+      column = change.drawn.end
       changes.push(change)
     }
   }
@@ -266,7 +263,7 @@ pub spec fn name_at(start: Int, change: Change) -> [u8] {
 pub fn Change.name(self, start: Start) -> Text {
   claim every reference: List<Cell>, variant: List<Cell> {
     if is_found_in(self, reference, variant) {
-      result.bytes == true_name(start, reference, variant, @first_column, @end_column)
+      result.bytes == true_name(start, reference, variant, @drawn.first, @drawn.end)
     }
   }
 

@@ -47,9 +47,9 @@ fn slack_of(changes: [Change], index: Size, reference: [Cell]) -> Slack {
   require index < changes.size
 
   change = changes[index]
-  low = if index == 0 { 0 } else { changes[index - 1].end() }
+  low = if index == 0 { 0 } else { changes[index - 1].removed_end() }
   high = changes.get(index + 1)?.before else reference.size
-  slack_between(change, reference[low..change.before], reference[change.end()..high])
+  slack_between(change, reference[low..change.before], reference[change.removed_end()..high])
 }
 
 // The reference's letters that deletions reach, and the places between them that insertions reach.
@@ -67,7 +67,7 @@ fn Reached.new(letter_count: Size) -> Reached {
 fn Reached.mark(edit self, change: Change, slack: Slack) {
   claim covers(self, change, slack)
 
-  (first, end) = (change.before, change.end())
+  (first, end) = (change.before, change.removed_end())
   if change.kind is :insertion {
     @at_gap[first - slack.left..first].fill(true)
     @at_gap[first + 1..first + 1 + slack.right].fill(true)

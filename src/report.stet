@@ -2,7 +2,7 @@
 import unicode
 import ./alignment { Alignment, Row }
 import ./cells { Cell }
-import ./differences { Change, Kind }
+import ./differences { Change, Columns, Kind }
 import ./next_test
 import ./numbering { position }
 import ./panel { Pair }
@@ -42,8 +42,8 @@ fn gap_notice(reference: [Cell], variant: [Cell]) -> Text {
 
 fn kind_text(change: Change) -> Text { "  {change.kind.name.pad_end(12)}  " }
 
-fn regions_text(alignment: Alignment, change: Change) -> Text {
-  labels = alignment.labels(change.first_column, change.end_column)
+fn regions_text(alignment: Alignment, columns: Columns) -> Text {
+  labels = alignment.labels(columns.first, columns.end)
   if labels.is_empty() { "" } else { "  in {labels.join(", ")}" }
 }
 
@@ -52,33 +52,39 @@ fn difference_line(alignment: Alignment, change: Change) -> Text {
   claim every variant: List<Cell> {
     if differences.is_found_in(change, top.cells, variant) {
       name =
-        differences.true_name(top.start, top.cells, variant, change.first_column, change.end_column)
-      result.bytes == kind_text(change).bytes + name + regions_text(alignment, change).bytes + "\n"
+        differences.true_name(top.start, top.cells, variant, change.drawn.first, change.drawn.end)
+      result.bytes
+        == kind_text(change).bytes + name + regions_text(alignment, change.drawn).bytes + "\n"
     }
   }
 
   name = change.name(alignment.reference().start)
-  "{kind_text(change)}{name}{regions_text(alignment, change)}\n"
+  "{kind_text(change)}{name}{regions_text(alignment, change.drawn)}\n"
 }
 
-fn rightmost_line(alignment: Alignment, drawn: Change, placed: Change) -> Text {
+fn rightmost_line(
+  alignment: Alignment,
+  found: Change,
+  placed: Change,
+  letter_columns: [Size],
+) -> Text {
   spec top = alignment.rows[0]
-  claim if placed.before == drawn.before {
-    result == difference_line(alignment, drawn)
+  claim if placed.before == found.before {
+    result == difference_line(alignment, found)
   } else if placed.removed.is_empty() or placed.added.is_empty() {
     result.bytes
       == kind_text(placed).bytes
         + differences.name_at(top.start, placed)
-        + regions_text(alignment, placed).bytes
+        + regions_text(alignment, rightmost.region_columns(placed, letter_columns)).bytes
         + "  drawn as "
-        + drawn.name(top.start).bytes
+        + found.name(top.start).bytes
         + "\n"
   }
 
-  if placed.before == drawn.before { return difference_line(alignment, drawn) }
+  if placed.before == found.before { return difference_line(alignment, found) }
   start = alignment.reference().start
-  regions = regions_text(alignment, placed)
-  "{kind_text(placed)}{placed.name(start)}{regions}  drawn as {drawn.name(start)}\n"
+  regions = regions_text(alignment, rightmost.region_columns(placed, letter_columns))
+  "{kind_text(placed)}{placed.name(start)}{regions}  drawn as {found.name(start)}\n"
 }
 
 fn variant_differences(alignment: Alignment, variant: Row, is_rightmost: Bool) -> Text {
@@ -92,8 +98,9 @@ fn variant_differences(alignment: Alignment, variant: Row, is_rightmost: Bool) -
 
   var text = "{variant.name}: {totals.join(", ")}\n"
   if is_rightmost {
+    letter_columns = rightmost.letter_columns(reference.cells)
     for index, placed in rightmost.last_places(changes, reference.cells, variant.cells) {
-      text.add(rightmost_line(alignment, changes[index], placed))
+      text.add(rightmost_line(alignment, changes[index], placed, letter_columns))
     }
   } else {
     for change in changes { text.add(difference_line(alignment, change)) }

@@ -1,6 +1,6 @@
 // Moves insertions and deletions to their last places in a repeat, where allele tables name them.
 import ./cells { Cell, is_match, letters, matching_length, without_gaps }
-import ./differences { Change, find, is_one_gap, patched }
+import ./differences { Change, Columns, find, is_one_gap, patched }
 import ./numbering { Start }
 
 part proofs/rightmost
@@ -20,6 +20,7 @@ spec fn can_move(change: Change, reference: [Cell]) -> Bool {
 // and has passed only known letters.
 spec fn is_moved_from(placed: Change, change: Change, reference: [Cell]) -> Bool {
   placed.kind == change.kind
+    and placed.drawn == change.drawn
     and placed.removed.size == change.removed.size
     and placed.added.size == change.added.size
     and change.before <= placed.before <= reference.size - placed.removed.size
@@ -32,7 +33,7 @@ spec fn is_moved_from(placed: Change, change: Change, reference: [Cell]) -> Bool
 
 // Moves a change to its last place, given two sequences that have no difference after it. It can
 // move one letter whenever the two match at its place, which they never do for a substitution or an
-// unknown letter. Its columns are left as they were.
+// unknown letter.
 fn last_place(change: Change, reference: [Cell], variant: [Cell]) -> Change {
   proved require is_last_change(change, reference, variant)
   proved require change.removed.is_empty()
@@ -52,24 +53,6 @@ fn last_place(change: Change, reference: [Cell], variant: [Cell]) -> Change {
     removed: reference[change.before + steps..][..change.removed.size],
     added: variant[first_added + steps..][..change.added.size],
   }
-}
-
-// The column of each of a row's letters.
-fn letter_columns(row: [Cell]) -> List<Size> {
-  var columns = List<Size>()
-  for column, cell in row {
-    if cell.is_letter() { columns.push(column) }
-  }
-
-  columns
-}
-
-// Gives a moved change the columns that decide its regions. A deletion has those of its letters,
-// and an insertion, which may have no gap to stand in, has that of the letter before it.
-fn with_columns(take change: Change, columns: [Size]) -> Change {
-  first = if change.removed.is_empty() { change.before - 1 } else { change.before }
-  last = change.before + change.removed.size - 1
-  Change { ..change, first_column: columns[first], end_column: columns[last] + 1 }
 }
 
 // The reference up to where the change at this index begins, or all of it if there's none.
@@ -95,7 +78,6 @@ pub fn last_places(changes: [Change], reference_row: [Cell], variant_row: [Cell]
   }
 
   (reference, variant) = (letters(reference_row), letters(variant_row))
-  columns = letter_columns(reference_row)
 
   // Later changes go first, to make room. The two ends are where the next change now begins.
   var placed = copy changes, reference_end = reference.size, variant_end = variant.size
@@ -119,7 +101,7 @@ pub fn last_places(changes: [Change], reference_row: [Cell], variant_row: [Cell]
       variant[..variant_end],
     )
     moved = last_place(change, reference[..reference_end], variant[..variant_end])
-    if moved.before != change.before { placed[index] = with_columns(moved, columns) }
+    if moved.before != change.before { placed[index] = moved }
     proof last_change_may_move(
       changes[..index + 1],
       placed[index],
@@ -154,4 +136,22 @@ pub proof fn drawing_is_ignored(
 
   only_change_ends_the_match(one_placed, one.0, one.1)
   only_change_ends_the_match(other_placed, other.0, other.1)
+}
+
+// The column of each of a row's letters.
+pub fn letter_columns(row: [Cell]) -> List<Size> {
+  var columns = List<Size>()
+  for column, cell in row {
+    if cell.is_letter() { columns.push(column) }
+  }
+
+  columns
+}
+
+// The columns that decide a moved change's regions, given the reference's `letter_columns`. A
+// deletion has those of its letters, and an insertion, which may have no gap to stand in, has that
+// of the letter before it.
+pub fn region_columns(moved: Change, columns: [Size]) -> Columns {
+  first = if moved.removed.is_empty() { moved.before - 1 } else { moved.before }
+  Columns { first: columns[first], end: columns[moved.removed_end() - 1] + 1 }
 }

@@ -49,13 +49,20 @@ test "an unknown letter ends a repeat" {
 }
 
 fn columns_of(reference: Str, variant: Str) -> List<(Size, Size)> {
-  placed_in(reference, variant).map(change => (change.first_column, change.end_column))
+  columns = letter_columns(cells_of(reference))
+  placed_in(reference, variant)
+    .map(change => region_columns(change, columns))
+    .map(found => (found.first, found.end))
 }
 
 test "a moved deletion has its letters' columns, and a moved insertion that of the letter before" {
   expect columns_of("AAA--A-C", "--A--A-C") == [(2, 6)]
   expect columns_of("-A-A--C", "AA-A--C") == [(3, 4)]
-  expect columns_of("AA---C", "AA-A-C") == [(3, 4)]
+}
+
+test "a change keeps the columns where it's drawn, whether or not it moves" {
+  expect placed_in("AA---C", "AA-A-C").map(change => change.drawn) == [Columns { first: 3, end: 4 }]
+  expect placed_in("AAAC", "-AAC").map(change => change.drawn) == [Columns { first: 0, end: 1 }]
 }
 
 // Every sequence of A, C and N with this many letters.

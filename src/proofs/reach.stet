@@ -16,8 +16,8 @@ spec fn covers(reached: Reached, change: Change, slack: Slack) -> Bool {
       at == change.before or reached.at_gap.get(at) == true
     }
   } else {
-    every at in change.before - slack.left..change.end() + slack.right {
-      change.before <= at < change.end() or reached.at_letter.get(at) == true
+    every at in change.before - slack.left..change.removed_end() + slack.right {
+      change.before <= at < change.removed_end() or reached.at_letter.get(at) == true
     }
   }
 }
@@ -37,8 +37,8 @@ proof fn same_gap_is_in_reach(
 ) {
   require is_same_gap(change, other, reference, variant)
   require change.removed.is_empty() or change.added.is_empty()
-  require change.end() <= reference.size
-  require is_stuck(change, reference[..change.before], reference[change.end()..], slack)
+  require change.removed_end() <= reference.size
+  require is_stuck(change, reference[..change.before], reference[change.removed_end()..], slack)
   claim other.removed.size == change.removed.size
   claim change.before - slack.left <= other.before <= change.before + slack.right
 }

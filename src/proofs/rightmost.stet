@@ -87,7 +87,7 @@ proof fn only_gaps_move(
   claim change.removed.is_empty() or change.added.is_empty() or not can_move(change, reference)
   claim if change.kind is :substitution | :unknown { not can_move(change, reference) }
 
-  (first, end) = (change.first_column, change.end_column)
+  (first, end) = (change.drawn.first, change.drawn.end)
   first_letter_stays_first(reference_row[first..end])
 }
 
@@ -118,5 +118,5 @@ proof fn only_change_ends_the_match(placed: [Change], reference_row: [Cell], var
   claim ends_the_match(placed[0], without_gaps(reference_row), without_gaps(variant_row))
 
   changes = find(reference_row, variant_row)
-  known_cells_give_known_letters(reference_row[..changes[0].first_column])
+  known_cells_give_known_letters(reference_row[..changes[0].drawn.first])
 }
