@@ -17,6 +17,16 @@ pub fn Alignment.reference(self) -> read Row { @rows[0] }
 
 pub fn Alignment.width(self) -> Size { @rows[0].cells.size }
 
+// Names every column by the reference's positions.
+pub fn Alignment.column_names(self) -> List<Text> {
+  claim result.size == @width()
+  claim every column, name in result {
+    name.bytes == numbering.last_column_name(@rows[0].start, @rows[0].cells[..column + 1])
+  }
+
+  numbering.column_names(@reference().start, @reference().cells)
+}
+
 // Moves the row with this name to the top. Returns false if there's no such row.
 pub fn Alignment.change_reference(edit self, name: Str) -> Bool {
   claim result == (old @rows).any(row => row.name == name)

@@ -2,12 +2,11 @@ import cli
 import io
 import system
 import ./alignment { Alignment }
-import ./draw
-import ./join
-import ./numbering
-import ./report
-import ./sheet
 import ./alignment_file
+import ./draw
+import ./report
+import ./text_file { InvalidFile }
+import ./typing_report
 
 // Compares gene variants that are aligned in stacked blocks. A file of - is standard input.
 type Command =
@@ -41,6 +40,12 @@ type Failure { exit_code: u8, message: LogLine }
 const invalid_file: u8 = 1
 const cannot_run: u8 = 2
 
+// `place` is what the message calls a line of this file.
+fn failure_at(place: LogLine, mistake: InvalidFile) -> Failure {
+  reason = system.unquoted_line(mistake.reason)
+  Failure { exit_code: invalid_file, message: "genestack: {place} {mistake.line_number}: {reason}" }
+}
+
 fn read_file(path: Path?) -> List<u8> {
   io.reader_or_stdin(path).read_all() catch e {
     fail Failure { exit_code: cannot_run, message: "genestack: {e}" }
@@ -55,11 +60,7 @@ fn print(text: Str) {
 
 fn load(path: Path?, reference: Text?) -> Alignment {
   contents = read_file(path)
-  var alignment = alignment_file.read_alignment(contents) catch e {
-    reason = system.unquoted_line(e.reason)
-    fail Failure { exit_code: invalid_file, message: "genestack: line {e.line_number}: {reason}" }
-  }
-
+  var alignment = alignment_file.read_alignment(contents) catch e { fail failure_at("line", e) }
   if reference is some(name) and not alignment.change_reference(name) {
     fail Failure { exit_code: cannot_run, message: "genestack: no row is named {name}" }
   }
@@ -73,21 +74,9 @@ fn type_samples(path: Path?, samples_path: Path?, reference: Text?) {
   }
 
   alignment = load(path, reference)
-  top = alignment.reference()
-  names = numbering.column_names(top.start, top.cells)
   contents = read_file(samples_path)
-  listed = sheet.read_sheet(contents, names) catch e {
-    reason = system.unquoted_line(e.reason)
-    fail Failure {
-      exit_code: invalid_file,
-      message: "genestack: samples line {e.line_number}: {reason}",
-    }
-  }
-
-  // One sample may have a line for every two rows, so the answers aren't all kept in memory.
-  print(report.heading(top) + report.repeat_warnings(alignment, listed.columns))
-  for sample in listed.samples {
-    print("\n{report.typed_sample(alignment.rows, names, sample)}")
+  typing_report.print_answer(alignment, contents, text => print(text)) catch InvalidFile(e) {
+    fail failure_at("samples line", e)
   }
 }
 

@@ -1,15 +1,12 @@
-// Words the commands' answers for a reader.
+// Words the answers of `check`, `diff` and `pick`, and the lines that `type` shares with them.
 import unicode
 import ./alignment { Alignment, Row }
 import ./cells { Cell }
 import ./differences { Change, Columns, Kind }
-import ./next_test
 import ./numbering { position }
 import ./panel { Pair }
 import ./reach
 import ./rightmost
-import ./sheet { Sample }
-import ./typing { Group }
 
 fn span(row: Row) -> Text {
   count = cells.letter_count(row.cells)
@@ -118,26 +115,21 @@ pub fn all_differences(alignment: Alignment, is_rightmost: Bool = false) -> Text
   text
 }
 
-fn column_headings(alignment: Alignment, columns: [Size]) -> List<Text> {
-  require every column in columns { column < alignment.width() }
-  spec top = alignment.rows[0]
+pub fn names_at(columns: [Size], column_names: [Text]) -> List<Str> {
+  from column_names
   claim result.size == columns.size
-  claim every index, column in columns {
-    result[index].bytes == numbering.last_column_name(top.start, top.cells[..column + 1])
-  }
+  claim every index, column in columns { result[index] == column_names[column] }
 
-  reference = alignment.reference()
-  names = numbering.column_names(reference.start, reference.cells)
-  columns.map(column => names[column])
+  columns.map(column => column_names[column][..])
 }
 
 // A line for each of the columns that some rows' changes could slide to, but aren't drawn in.
-pub fn repeat_warnings(alignment: Alignment, columns: [Size]) -> Text {
+pub fn repeat_warnings(alignment: Alignment, columns: [Size], column_names: [Text]) -> Text {
   reference = alignment.reference()
   variants = alignment.rows[1..]
   reached = variants.map(variant => reach.reached_columns(reference.cells, variant.cells))
   var text = ""
-  for index, position_name in column_headings(alignment, columns) {
+  for index, position_name in names_at(columns, column_names) {
     var names = List<Str>()
     for row, variant in variants {
       if reached[row][columns[index]] { names.push(variant.name) }
@@ -152,9 +144,9 @@ pub fn repeat_warnings(alignment: Alignment, columns: [Size]) -> Text {
 }
 
 // What each row has in each of the columns.
-fn panel_table(alignment: Alignment, columns: [Size]) -> Text {
+fn panel_table(alignment: Alignment, columns: [Size], column_names: [Text]) -> Text {
   var lines: List<List<Text>> = [["position"]]
-  lines[0].append(column_headings(alignment, columns))
+  for name in names_at(columns, column_names) { lines[0].push(name) }
 
   var regions: List<Text> = ["region"]
   regions.append(columns.map(column => alignment.labels(column, column + 1).join(", ")))
@@ -177,49 +169,14 @@ pub fn picked_positions(alignment: Alignment) -> Text {
   rows = alignment.rows
   grid = rows.map(row => row.cells)
   picked = panel.pick(grid, alignment.width())
+  column_names = alignment.column_names()
   var text = "{heading(alignment.reference())}Picked: {picked.columns.size.with_noun("position")}\n"
-  text.add(repeat_warnings(alignment, picked.columns))
-  if not picked.columns.is_empty() { text.add("\n{panel_table(alignment, picked.columns)}") }
+  text.add(repeat_warnings(alignment, picked.columns, column_names))
+  if not picked.columns.is_empty() {
+    text.add("\n{panel_table(alignment, picked.columns, column_names)}")
+  }
+
   text.add(pair_list("No position tells these apart:", picked.alike, rows))
   misaligned = panel.misaligned_pairs(grid)
   text + pair_list("These differ only in where their gaps are drawn:", misaligned, rows)
-}
-
-fn group_name(group: Group, rows: [Row]) -> Text {
-  names = group.rows.map(index => rows[index].name).join(" or ")
-  if group.rows.size > 1 { "({names})" } else { names }
-}
-
-fn position_list(title: Str, columns: [Size], column_names: [Text]) -> Text {
-  if columns.is_empty() { return "" }
-  "  {title} {columns.map(column => column_names[column][..]).join(", ")}"
-}
-
-pub fn typed_sample(rows: [Row], column_names: [Text], sample: Sample) -> Text {
-  if sample.calls.is_empty() { return "{sample.name}: no calls\n" }
-  grid = rows.map(row => row.cells)
-  typed = typing.type_sample(grid, sample.calls)
-  names = typed.groups.map(group => group_name(group, rows))
-  matching = typed.pair_count(:matching)
-  possible = typed.pair_count(:possible)
-
-  var text = "{sample.name}: {matching.with_commas()} matching, {possible.with_commas()} possible\n"
-  if matching + possible == 0 { text.add("  No pair fits. The nearest are:\n") }
-  for verdict in typing.Verdict.all {
-    for line in typed.lines {
-      if line.verdict() != verdict { continue }
-      failed = position_list("fails at", line.failed, column_names)
-      unknown = position_list("unknown at", line.unknown, column_names)
-      text.add("  {names[line.one]} + {names[line.other]}{failed}{unknown}\n")
-    }
-  }
-
-  if matching + possible > 1 {
-    text.add(match next_test.best_column(grid, typed.judged_pairs()) {
-      some(column) => "  Test next: {column_names[column]}\n"
-      none => "  No position tells these apart.\n"
-    })
-  }
-
-  text
 }

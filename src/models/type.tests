@@ -1,11 +1,14 @@
 // Compares `type` with a plain model, which tries every pair of rows.
 import random { Rng }
 import ../numbering
-import ../report { typed_sample }
 import ../sheet
 import ../testing/generator { Sequence, TextAlignment, ungapped }
 import ./common { model_column_name }
 import ../alignment_file { read_alignment }
+import ../testing/generator { Sequence, TextAlignment, ungapped }
+import ../typing_report { print_answer }
+import ./common { model_column_name, model_heading }
+import ./warnings_by_redrawing { model_warnings }
 
 // A sample's calls have a word for each column, such as "A/-", or "?" if it's uncalled.
 const values: List<Text> = ["A", "C", "G", "T", "-"]
@@ -150,8 +153,9 @@ fn printed_typing(edit rng: Rng, rows: [Sequence], top: Sequence, calls: [Text])
   rng.shuffle(edit order)
   positions = order.map(column => model_column_name(top, column))
   file = "position {positions.join(" ")}\nd1 {order.map(column => calls[column]).join(" ")}"
-  names = numbering.column_names(alignment.reference().start, alignment.reference().cells)
-  typed_sample(alignment.rows, names, sheet.read_sheet(file, names).samples[0])
+  var answer = ""
+  print_answer(alignment, file, text => answer.add(text))
+  answer
 }
 
 test "type prints what a plain model does" (seed: u64) {
@@ -159,15 +163,18 @@ test "type prints what a plain model does" (seed: u64) {
   for _ in 0..5 {
     (rows, calls) = any_assay(edit rng)
     top = rows[rng.below(rows.size)]
+    made_up = TextAlignment { rows: [top] + rows.filter(row => row != top), spans: [] }
+    warnings = model_warnings(made_up, List.filled_by(calls.size, column => Int(column)))
     expect printed_typing(edit rng, rows, top, calls)
-      == model_typing([top] + rows.filter(row => row != top), calls)
+      == "{model_heading(top)}{warnings}\n{model_typing(made_up.rows, calls)}"
   }
 }
 
 // The counts and the pairs of names that a reader would take from an answer, in a fixed order.
 fn pairs_read_from(answer: Str) -> List<Text> {
-  var pairs: List<Text> = [answer.lines()[0]]
-  for line in answer.lines() {
+  typed = answer.cut_text("\n\n").1 else panic("a blank line follows the heading")
+  var pairs: List<Text> = [typed.lines()[0]]
+  for line in typed.lines() {
     (left, some(right)) = line.trim().cut_text("  ").0.cut_text(" + ") else continue
     for one in left.trim_chars(ascii_set("()")).split_text(" or ") {
       for other in right.trim_chars(ascii_set("()")).split_text(" or ") {

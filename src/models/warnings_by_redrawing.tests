@@ -59,6 +59,6 @@ test "every column is warned of as by a model that redraws the gaps" (seed: u64)
   var rng = random.new(seed)
   (alignment, made_up) = any_alignment(edit rng)
   columns = List.filled_by(alignment.width(), column => Int(column))
-  expect repeat_warnings(alignment, columns.map(column => Size(column)))
+  expect repeat_warnings(alignment, columns.map(column => Size(column)), alignment.column_names())
     == model_warnings(made_up, columns)
 }
