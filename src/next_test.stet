@@ -2,7 +2,7 @@
 import bitset { BitSet }
 import ./calls { tells_pairs_apart }
 import ./cells { Cell }
-import ./panel { Pair }
+import ./pair { Pair }
 
 // All that matters of a cell here. N stands for every unknown letter.
 const kinds = [Cell.a, :c, :g, :t, :gap, :n]

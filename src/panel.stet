@@ -1,10 +1,8 @@
 // Picks a small set of columns that tells the rows apart.
 import ./cells { Cell, tells_apart }
+import ./pair { Pair }
 
-// Two rows, by their indexes.
-pub data Pair { one: Size, other: Size }
-
-// `alike` has the pairs that no column at all tells apart.
+// `alike` has the pairs of rows that no column at all tells apart.
 pub data Panel { columns: List<Size>, alike: List<Pair> }
 
 // Whether both rows have a known letter or a gap in this column, and not the same one.

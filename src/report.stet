@@ -4,7 +4,8 @@ import ./alignment { Alignment, Row }
 import ./cells { Cell }
 import ./differences { Change, Columns, Kind }
 import ./numbering { position }
-import ./panel { Pair }
+import ./pair { Pair }
+import ./panel
 import ./reach
 import ./rightmost
 

@@ -1,7 +1,7 @@
 // Finds the pairs of rows that fit a sample's calls, or else come nearest.
 import ./calls { could_be, could_give, is_open }
 import ./cells { Cell }
-import ./panel { Pair }
+import ./pair { Pair }
 import ./sheet { Called }
 
 part proofs/typing
