@@ -4,10 +4,12 @@ import ./calls { tells_pairs_apart }
 import ./cells { Cell }
 import ./pair { Pair }
 
-// All that matters of a cell here. N stands for every unknown letter.
-const kinds = [Cell.a, :c, :g, :t, :gap, :n]
+// The cells that are counted apart. Unknown letters all tell the same, so N stands for every one.
+const counted_cells = [Cell.a, :c, :g, :t, :gap, :n]
+const slot_count = counted_cells.size
 
-fn kind_of(cell: Cell) -> Size { kinds.find(cell) else kinds.size - 1 }
+// Where a cell is in `counted_cells`. The other unknown letters go with N, which is last.
+fn slot_of(cell: Cell) -> Size { counted_cells.find(cell) else slot_count - 1 }
 
 // The pairs that begin with `row`. There may be a pair for every two rows, so a set of bits lets
 // a column count many of them at once. A row may be paired with itself more than once, since that's
@@ -28,21 +30,22 @@ fn gather_partners(row_count: Size, pairs: [Pair]) -> List<Partners> {
 type Tally { cells: (Cell, Cell), count: Int }
 
 fn tally_column(rows: [List<Cell>], column: Size, by_row: [Partners]) -> List<Tally> {
-  var holders = List.filled(kinds.size, BitSet.new())
-  for index, row in rows { holders[kind_of(row[column])].add(index) }
+  var holders = List.filled(slot_count, BitSet.new())
+  for index, row in rows { holders[slot_of(row[column])].add(index) }
 
-  var counts = [[0; 6]; 6]
+  // By the slot of each pair's first row, and then of its second.
+  var counts = [[0; slot_count]; slot_count]
   for partners in by_row {
-    own = kind_of(rows[partners.row][column])
+    own = slot_of(rows[partners.row][column])
     counts[own][own] += partners.with_itself
-    for kind, holding in holders { counts[own][kind] += partners.others.count_shared(holding) }
+    for slot, holding in holders { counts[own][slot] += partners.others.count_shared(holding) }
   }
 
   var tallies = List<Tally>()
   for one, line in counts {
     for other, count in line {
       if count > 0 {
-        tallies.push(Tally { cells: (kinds[one], kinds[other]), count })
+        tallies.push(Tally { cells: (counted_cells[one], counted_cells[other]), count })
       }
     }
   }

@@ -1,5 +1,5 @@
 // Finds the pairs of rows that fit a sample's calls, or else come nearest.
-import ./calls { could_be, could_give, is_open }
+import ./calls { Call, could_be, could_give, is_open }
 import ./cells { Cell }
 import ./pair { Pair }
 import ./sheet { Called }
@@ -112,21 +112,34 @@ fn judged(pair: Pair, left: Group, right: Group) -> Pair {
 }
 
 // How a group stands to each call. Comparing every two groups takes most of the time, and bytes let
-// it try many calls at once: two groups fit a call if one's `roles` and the other's `needs`
-// overlap.
-type Profile { roles: List<u8>, needs: List<u8>, unknown: List<Size> }
+// it try many calls at once: two groups fit a call if what one offers overlaps what the other
+// needs.
+type Profile { offers: List<u8>, needs: List<u8>, unknown: List<Size> }
 
-fn role(cell: Cell, first: calls.Value, second: calls.Value) -> u8 {
-  (if could_be(cell, first) { 1 } else { 0 }) + (if could_be(cell, second) { 2 } else { 0 })
+// A byte in a profile is a set of a call's two values, with a bit for each.
+const first_value: u8 = 0b01
+const second_value: u8 = 0b10
+
+// The call's values that this cell could give.
+fn offer(cell: Cell, call: Call) -> u8 {
+  (if could_be(cell, call.one) { first_value } else { 0 })
+    | (if could_be(cell, call.other) { second_value } else { 0 })
+}
+
+// The values that would complete the call. If this cell gives one, its partner has to give the
+// other.
+fn need(cell: Cell, call: Call) -> u8 {
+  (if could_be(cell, call.one) { second_value } else { 0 })
+    | (if could_be(cell, call.other) { first_value } else { 0 })
 }
 
 spec fn describes(profile: Profile, seen: [Cell], calls: [Called]) -> Bool {
   seen.size == calls.size
-    and profile.roles.size == calls.size
+    and profile.offers.size == calls.size
     and profile.needs.size == calls.size
     and (every index, called in calls {
-      profile.roles[index] == role(seen[index], called.call.one, called.call.other)
-        and profile.needs[index] == role(seen[index], called.call.other, called.call.one)
+      profile.offers[index] == offer(seen[index], called.call)
+        and profile.needs[index] == need(seen[index], called.call)
     })
     and profile.unknown.is_empty() == every cell in seen { not is_open(cell) }
 }
@@ -135,33 +148,33 @@ fn Profile.new(seen: [Cell], calls: [Called]) -> Profile {
   require seen.size == calls.size
   claim describes(result, seen, calls)
 
-  var profile = Profile { roles: [], needs: [], unknown: [] }
+  var profile = Profile { offers: [], needs: [], unknown: [] }
   for index, called in calls {
-    profile.roles.push(role(seen[index], called.call.one, called.call.other))
-    profile.needs.push(role(seen[index], called.call.other, called.call.one))
+    profile.offers.push(offer(seen[index], called.call))
+    profile.needs.push(need(seen[index], called.call))
     if seen[index].is_unknown { profile.unknown.push(called.column) }
   }
 
   profile
 }
 
-spec fn all_overlap(roles: [u8], needs: [u8]) -> Bool {
-  roles.size == needs.size and every index, each in roles { (each & needs[index]) != 0 }
+spec fn all_overlap(offers: [u8], needs: [u8]) -> Bool {
+  offers.size == needs.size and every index, each in offers { (each & needs[index]) != 0 }
 }
 
-simd fn failure_count(roles: [u8], needs: [u8]) -> Int {
-  require roles.size == needs.size
-  claim result >= 0 and (result == 0) == all_overlap(roles, needs)
+simd fn failure_count(offers: [u8], needs: [u8]) -> Int {
+  require offers.size == needs.size
+  claim result >= 0 and (result == 0) == all_overlap(offers, needs)
 
   var count = 0
-  for index, each in roles { count += Int((each & needs[index]) == 0) }
+  for index, each in offers { count += Int((each & needs[index]) == 0) }
   count
 }
 
 spec fn groups_fit(groups: [Group], profiles: [Profile], pair: Pair) -> Bool {
   if not (pair.one <= pair.other < groups.size) or profiles.size != groups.size { return false }
   copies = judged(pair, groups[pair.one], groups[pair.other])
-  all_overlap(profiles[copies.one].roles, profiles[copies.other].needs)
+  all_overlap(profiles[copies.one].offers, profiles[copies.other].needs)
 }
 
 // The pairs of groups that fail the fewest calls, and whether that's none.
@@ -190,7 +203,7 @@ fn nearest_pairs(groups: [Group], profiles: [Profile]) -> (List<Pair>, Bool) {
       }
 
       copies = judged(Pair { one, other }, groups[one], groups[other])
-      count = failure_count(profiles[copies.one].roles, profiles[copies.other].needs)
+      count = failure_count(profiles[copies.one].offers, profiles[copies.other].needs)
       if count < fewest {
         fewest = count
         nearest.clear()
@@ -204,12 +217,12 @@ fn nearest_pairs(groups: [Group], profiles: [Profile]) -> (List<Pair>, Bool) {
 }
 
 fn failed_columns(one: Profile, other: Profile, calls: [Called]) -> List<Size> {
-  require one.roles.size == calls.size and other.needs.size == calls.size
-  claim result.is_empty() == all_overlap(one.roles, other.needs)
+  require one.offers.size == calls.size and other.needs.size == calls.size
+  claim result.is_empty() == all_overlap(one.offers, other.needs)
 
   var columns = List<Size>()
   for index, called in calls {
-    if (one.roles[index] & other.needs[index]) == 0 { columns.push(called.column) }
+    if (one.offers[index] & other.needs[index]) == 0 { columns.push(called.column) }
   }
 
   columns

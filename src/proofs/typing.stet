@@ -15,7 +15,7 @@ proof fn profiles_show_fit(
   calls: [Called],
 ) {
   require is_profiled(one, left, first, calls) and is_profiled(other, right, second, calls)
-  claim all_overlap(first.roles, second.needs) == every called in calls {
+  claim all_overlap(first.offers, second.needs) == every called in calls {
     could_give(cell_at(one, called.column), cell_at(other, called.column), called.call)
   }
 }
