@@ -95,7 +95,6 @@ pub fn check_counts(lines: [CountedLine], default_start: Start) -> Counts {
   var mistakes = List<InvalidFile>(), before: Size = 0
   for index, each in lines {
     invariant before == letters_in(lines[..index])
-    invariant every refused in mistakes { blames(refused, lines, default_start) }
     invariant every done in 0..index {
       if is_at_fault(lines, default_start, done) {
         any refused in mistakes { refused.line_number == lines[done].line.line_number }

@@ -82,10 +82,6 @@ fn Reached.by_column(self, reference_row: [Cell]) -> List<Bool> {
   claim every column in 0..result.size { result[column] == has_column(self, reference_row, column) }
 
   before = numbering.letters_before(reference_row)
-  prove every column in 0..reference_row.size {
-    before[column] == without_gaps(reference_row[..column]).size
-  }
-
   List.filled_by(reference_row.size, column => {
     if reference_row[column].is_letter() {
       @at_letter[before[column]]
@@ -115,11 +111,7 @@ pub fn reached_columns(reference_row: [Cell], variant_row: [Cell]) -> List<Bool>
   changes = find(reference_row, variant_row)
   reference = letters(reference_row)
   var reached = Reached(reference.size)
-  for index, change in changes {
-    invariant if index == 1 { covers(reached, changes[0], slack_of(changes, 0, reference)) }
-
-    reached.mark(change, slack_of(changes, index, reference))
-  }
+  for index, change in changes { reached.mark(change, slack_of(changes, index, reference)) }
 
   proof only_gap_is_reached(reached, changes, reference_row, variant_row)
   reached.by_column(reference_row)

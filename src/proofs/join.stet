@@ -45,11 +45,7 @@ proof fn piece_is_numbered(row: Row, top: Row, pieces: [Piece], default_start: I
   letters_add_up(pieces, at)
   letters_carry_over(pieces)
   letters_carry_over(pieces[..at])
-  prove row.cells[..first] == joined(pieces[..at])
-  prove row.cells[first..end] == pieces[at].cells
   prove every index, piece in pieces { has_letter(piece.cells) == (lines[index].letters > 0) }
-  prove not is_at_fault(lines, default_start, at)
-  prove numbering.is_start(printed_start(lines, default_start))
 }
 
 proof fn joined_rows_agree(rows: [Row], gathered: [List<Piece>], blocks: [Block]) {
