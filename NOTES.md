@@ -24,8 +24,8 @@
 These are the ones that neither SPEC.md nor README.md gives.
 
 ### Both files
-- A file has to be UTF-8, with no control characters. Outside a comment, a no-break space or any
-  other special space is refused.
+- A file has to be UTF-8, with no control characters. Outside a comment, a no-break space or
+  anything else that Unicode calls a space is refused, other than the ordinary one and a tab.
 - Only the first mistake that's found is reported, and nothing is printed before it. `type` reports
   a mistake in FILE, or a `--reference` that names no row, before it reads SAMPLES.
 
