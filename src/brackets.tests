@@ -1,5 +1,5 @@
-import ./testing/helpers { refusal_of }
 import ./alignment_file { read_alignment }
+import ./testing/helpers { refusal_of }
 
 fn regions_of(file: Str) -> List<Text> {
   read_alignment(file).regions.map(region => "{region.first}-{region.last} {region.label}")

@@ -1,6 +1,6 @@
 import random
-import ./testing/helpers { any_alignment, as_text }
 import ./alignment_file { read_alignment }
+import ./testing/helpers { any_alignment, as_text }
 
 fn redrawn(file: Str, width: Width) -> Text { draw(read_alignment(file), width) }
 
